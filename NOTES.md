@@ -1,0 +1,21 @@
+# Notes
+
+## Open questions about the spec
+- **What is a recovery against a recent high?** We take it to be the first item that's as high as
+  every recent one, and above the episode's bottom. Once the peak is too old to count, an episode can
+  so end below its peak. If it had to regain the peak, a recent high would give the same episodes as
+  the all-time one.
+- **Is depth an amount or a percentage?** An amount, since a level or a score may be zero or less.
+- **Do episodes overlap if they share an item?** We say not: one's recovery may be the next one's
+  peak. Chosen rises share no item.
+- **Is the number of rises exact, or a limit?** A limit. A rise that gains nothing is never returned.
+- **May two items have the same time?** Yes. "Before" then means earlier in the caller's list.
+
+## Rules that must always hold
+1. Episodes never overlap, and no fall below the high is missed.
+2. An episode's bottom is its lowest item.
+3. An episode is marked open exactly when it hasn't recovered.
+4. A ranking has every episode once, with the deepest or longest first.
+5. Each chosen rise or fall starts before it ends, none overlap, and there are no more than I asked for.
+6. No other choice of that many rises, or falls, has a greater total.
+7. Items that are out of order are refused, and any others get an exact answer.
