@@ -1,0 +1,2 @@
+# falls
+Breaks a series into episodes of falling below an earlier best and climbing back.

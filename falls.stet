@@ -1,0 +1,41 @@
+// Finds where a series fell below an earlier best and climbed back.
+
+pub module
+
+must only panic explicitly
+
+// One of the caller's items. `index` is its position in the list that was given to `Series.of`.
+pub data Point { index: Size, time: Int, value: Int }
+
+// Items in order of time. Two may have the same time.
+pub type Series { pub readonly points: List<Point> }
+  claim every at, point in @points { point.index == at }
+  claim every later in 0..@points.size {
+    every earlier in 0..later { @points[earlier].time <= @points[later].time }
+  }
+
+// The item at `index` has an earlier time than the one before it.
+pub data OutOfOrder { index: Size }
+
+OutOfOrder is Shown {
+  fn text(self) -> Text {
+    "the item at index {@index} is earlier than the one before it"
+  }
+}
+
+// Reads each item's time and value, which may be in any unit, such as days and cents. If either
+// function fails, this call passes its failure on.
+pub fn Series.of<T, E>(
+  items: [T],
+  time: fn(T) -> Int fails E,
+  value: fn(T) -> Int fails E,
+) -> Series fails OutOfOrder | E {
+  var points = List<Point>()
+  for index, item in items {
+    point = Point { index, time: time(item), value: value(item) }
+    if points.last() is some(last) and point.time < last.time { fail OutOfOrder { index } }
+    points.push(point)
+  }
+
+  Series { points }
+}

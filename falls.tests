@@ -1,0 +1,27 @@
+data Reading { day: Int, level: Text }
+data Unreadable {}
+
+fn read_levels(readings: [Reading]) -> Series {
+  Series.of(readings, time: it => it.day, value: it => it.level.to_int() else fail Unreadable {})
+}
+
+test "a series keeps each item's position, time and value" {
+  series = read_levels([Reading { day: 3, level: "70" }, Reading { day: 3, level: "-5" }])
+  expect series.points
+    == [Point { index: 0, time: 3, value: 70 }, Point { index: 1, time: 3, value: -5 }]
+}
+
+test "the caller's own failure is passed on" {
+  expect read_levels([Reading { day: 3, level: "dry" }]) fails Unreadable {}
+}
+
+test "the first item that goes back in time is refused" (times: List<Int>) {
+  for at in 1..times.size {
+    if times[at] < times[at - 1] {
+      expect Series.of(times, time => time, _ => 0) fails OutOfOrder { index } and index == at
+      return
+    }
+  }
+
+  expect Series.of(times, time => time, _ => 0).points.map(point => point.time) == times
+}
