@@ -4,6 +4,8 @@ pub module
 
 must only panic explicitly
 
+part episodes
+
 // One of the caller's items. `index` is its position in the list that was given to `Series.of`.
 pub data Point { index: Size, time: Int, value: Int }
 

@@ -1,0 +1,141 @@
+// Breaks a series into episodes.
+
+part of falls
+
+// A fall below the high, and the climb back to it.
+pub data Episode {
+  peak: Point,    // The last item before the fall.
+  bottom: Point,  // The lowest item, or the first of them if there's a tie.
+  end: Point,     // The recovery, or the series' last item if the episode is open.
+  is_open: Bool,
+}
+
+// The item at which the episode recovered, or none if it's still open.
+pub fn Episode.recovery(self) -> Point? {
+  if @is_open { none } else { @end }
+}
+
+// How far the bottom is below the peak. It's an i128 because the gap between two Ints may not fit
+// in an Int.
+pub fn Episode.depth(self) -> i128 { i128(@peak.value) - @bottom.value }
+
+// The time from the peak to the recovery, or to the last item if the episode is open.
+pub fn Episode.length(self) -> i128 { i128(@end.time) - @peak.time }
+
+// The time from the peak to the bottom.
+pub fn Episode.time_to_bottom(self) -> i128 { i128(@bottom.time) - @peak.time }
+
+// The time from the bottom to the recovery, or none if the episode is open.
+pub fn Episode.time_to_recover(self) -> i128? {
+  if @is_open { none } else { i128(@end.time) - @bottom.time }
+}
+
+// Returns every episode, in order of time.
+pub fn Series.episodes(self) -> List<Episode> {
+  claim every episode in result { is_episode(@points, episode) }
+
+  // Episodes never overlap, though one's recovery may be the next one's peak.
+  claim every later in 0..result.size {
+    every earlier in 0..later { result[earlier].end.index <= result[later].peak.index }
+  }
+
+  // No fall is missed.
+  claim every at in 0..@points.size { is_at_high(@points, at) or is_covered(result, at) }
+
+  at_high = mark_highs(@points)
+  var episodes = List<Episode>(), at: Size = 0
+  while at + 1 < @points.size {
+    invariant at + 1 >= @points.size or is_at_high(@points, at)
+    invariant every episode in episodes { is_episode(@points, episode) and episode.end.index <= at }
+    invariant every i in 0..min(at + 1, @points.size) {
+      is_at_high(@points, i) or is_covered(episodes, i)
+    }
+
+    decreases @points.size - at
+
+    if at_high[at + 1] {
+      at += 1
+    } else {
+      episode = @episode_from(at, at_high)
+      episodes.push(episode)
+      at = episode.end.index
+    }
+  }
+
+  episodes
+}
+
+// Follows the fall that begins after `start`, until it recovers or the series ends.
+fn Series.episode_from(self, start: Size, at_high: [Bool]) -> Episode {
+  require start + 1 < @points.size, at_high.size == @points.size
+  proved require every at in 0..@points.size { at_high[at] == is_at_high(@points, at) }
+  proved require at_high[start] and not at_high[start + 1]
+  claim result.peak.index == start and is_episode(@points, result)
+
+  peak = @points[start]
+  var bottom = @points[start + 1]
+  for at in start + 2..@points.size {
+    invariant start < bottom.index < at and bottom == @points[bottom.index]
+    invariant is_first_lowest(@points, start, at - 1, bottom)
+    invariant every i in start + 1..at { not is_at_high(@points, i) }
+
+    point = @points[at]
+    if at_high[at] { return Episode { peak, bottom, end: point, is_open: false } }
+    if point.value < bottom.value { bottom = point }
+  }
+
+  Episode { peak, bottom, end: @points[@points.size - 1], is_open: true }
+}
+
+// Says of each item whether it's at the high.
+fn mark_highs(points: [Point]) -> List<Bool> {
+  claim result.size == points.size
+  claim every at in 0..points.size { result[at] == is_at_high(points, at) }
+
+  var at_high = List<Bool>(), best: Size = 0
+  for at, point in points {
+    invariant at_high.size == at and best <= max(at - 1, 0)
+    invariant every i in 0..at { points[i].value <= points[best].value }
+    invariant every i in 0..at { at_high[i] == is_at_high(points, i) }
+
+    if point.value >= points[best].value { best = at }
+    at_high.push(best == at)
+  }
+
+  at_high
+}
+
+// The claims above are written in terms of these definitions, which are never compiled.
+
+// No earlier item is higher than this one.
+pub spec fn is_at_high(points: [Point], at: Int) -> Bool {
+  0 <= at < points.size and every earlier in 0..at { points[earlier].value <= points[at].value }
+}
+
+// The episode falls from a high, has its lowest item as its bottom, and ends at its first recovery.
+// If it has none, it's open, and runs to the last item.
+pub spec fn is_episode(points: [Point], episode: Episode) -> Bool {
+  Episode { peak, bottom, end, is_open } = episode
+  peak.index < bottom.index <= end.index < points.size
+    and peak == points[peak.index]
+    and bottom == points[bottom.index]
+    and end == points[end.index]
+    and is_at_high(points, peak.index)
+    and not is_at_high(points, peak.index + 1)
+    and is_first_lowest(points, peak.index, end.index, bottom)
+    and (every at in peak.index + 1..end.index { not is_at_high(points, at) })
+    and is_open == not is_at_high(points, end.index)
+    and if is_open { end.index == points.size - 1 }
+}
+
+// From `first` to `last`, nothing is lower than `bottom`, and all that's before it is higher.
+pub spec fn is_first_lowest(points: [Point], first: Int, last: Int, bottom: Point) -> Bool {
+  0 <= first and last < points.size and every at in first..last + 1 {
+    bottom.value <= points[at].value and if at < bottom.index { bottom.value < points[at].value }
+  }
+}
+
+// The item is in one of the episodes, after its peak.
+pub spec fn is_covered(episodes: [Episode], at: Int) -> Bool {
+  any episode in episodes { episode.peak.index < at <= episode.end.index }
+}

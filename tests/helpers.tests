@@ -1,0 +1,16 @@
+import falls { Series }
+
+// A series whose times are 0, 1, 2 and so on.
+pub fn daily(values: [Int]) -> Series {
+  timed(List.filled_by(values.size, day => (Int(day), values[day])))
+}
+
+// A series of (time, value) pairs.
+pub fn timed(items: [(Int, Int)]) -> Series {
+  Series.of(items, item => item.0, item => item.1) catch e { panic("{e}") }
+}
+
+// Every list of this size whose values are in 0..levels.
+pub fn all_lists(size: Size, levels: Size) -> List<List<Int>> {
+  List.filled_by(levels.pow(size), n => List.filled_by(size, at => n / levels.pow(at) % levels))
+}
