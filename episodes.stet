@@ -15,6 +15,10 @@ pub fn Episode.recovery(self) -> Point? {
   if @is_open { none } else { @end }
 }
 
+// Whether the series got all the way back to the peak. Against a recent high, an episode can
+// recover without that, once the peak is too old to count.
+pub fn Episode.regained_peak(self) -> Bool { @end.value >= @peak.value }
+
 // How far the bottom is below the peak. It's an i128 because the gap between two Ints may not fit
 // in an Int.
 pub fn Episode.depth(self) -> i128 { i128(@peak.value) - @bottom.value }
@@ -31,8 +35,15 @@ pub fn Episode.time_to_recover(self) -> i128? {
 }
 
 // Returns every episode, in order of time.
-pub fn Series.episodes(self) -> List<Episode> {
-  claim every episode in result { is_episode(@points, episode) }
+pub fn Series.episodes(self, high: High = :all_time) -> List<Episode> {
+  claim every episode in result { is_episode(@points, high, episode) }
+
+  // An episode never goes on after the series is back at its peak. Against the all-time high, it
+  // never recovers before that either.
+  claim every episode in result { stays_below_peak(@points, episode) }
+  claim every episode in result {
+    if high is :all_time { episode.is_open == (episode.end.value < episode.peak.value) }
+  }
 
   // Episodes never overlap, though one's recovery may be the next one's peak.
   claim every later in 0..result.size {
@@ -40,15 +51,18 @@ pub fn Series.episodes(self) -> List<Episode> {
   }
 
   // No fall is missed.
-  claim every at in 0..@points.size { is_at_high(@points, at) or is_covered(result, at) }
+  claim every at in 0..@points.size { is_at_high(@points, high, at) or is_covered(result, at) }
 
-  at_high = mark_highs(@points)
+  at_high = @mark_highs(high)
   var episodes = List<Episode>(), at: Size = 0
   while at + 1 < @points.size {
-    invariant at + 1 >= @points.size or is_at_high(@points, at)
-    invariant every episode in episodes { is_episode(@points, episode) and episode.end.index <= at }
+    invariant at + 1 >= @points.size or is_at_high(@points, high, at)
+    invariant every episode in episodes {
+      is_episode(@points, high, episode) and episode.end.index <= at
+    }
+
     invariant every i in 0..min(at + 1, @points.size) {
-      is_at_high(@points, i) or is_covered(episodes, i)
+      is_at_high(@points, high, i) or is_covered(episodes, i)
     }
 
     decreases @points.size - at
@@ -56,7 +70,7 @@ pub fn Series.episodes(self) -> List<Episode> {
     if at_high[at + 1] {
       at += 1
     } else {
-      episode = @episode_from(at, at_high)
+      episode = @episode_from(at, at_high, proof_only(high))
       episodes.push(episode)
       at = episode.end.index
     }
@@ -66,66 +80,64 @@ pub fn Series.episodes(self) -> List<Episode> {
 }
 
 // Follows the fall that begins after `start`, until it recovers or the series ends.
-fn Series.episode_from(self, start: Size, at_high: [Bool]) -> Episode {
+fn Series.episode_from(self, start: Size, at_high: [Bool], high: ProofOnly<High>) -> Episode {
   require start + 1 < @points.size, at_high.size == @points.size
-  proved require every at in 0..@points.size { at_high[at] == is_at_high(@points, at) }
+  proved require every at in 0..@points.size { at_high[at] == is_at_high(@points, high, at) }
   proved require at_high[start] and not at_high[start + 1]
-  claim result.peak.index == start and is_episode(@points, result)
+  claim result.peak.index == start and is_episode(@points, high, result)
+  claim stays_below_peak(@points, result)
 
   peak = @points[start]
   var bottom = @points[start + 1]
   for at in start + 2..@points.size {
     invariant start < bottom.index < at and bottom == @points[bottom.index]
     invariant is_first_lowest(@points, start, at - 1, bottom)
-    invariant every i in start + 1..at { not is_at_high(@points, i) }
+    invariant every i in start + 1..at { not is_recovery(@points, high, start, i) }
+    invariant every i in start + 1..at { @points[i].value < peak.value }
 
     point = @points[at]
-    if at_high[at] { return Episode { peak, bottom, end: point, is_open: false } }
+
+    // A recent high sinks to meet a series that stays at its bottom, but that's no recovery.
+    if at_high[at] and point.value > bottom.value {
+      return Episode { peak, bottom, end: point, is_open: false }
+    }
+
     if point.value < bottom.value { bottom = point }
   }
 
   Episode { peak, bottom, end: @points[@points.size - 1], is_open: true }
 }
 
-// Says of each item whether it's at the high.
-fn mark_highs(points: [Point]) -> List<Bool> {
-  claim result.size == points.size
-  claim every at in 0..points.size { result[at] == is_at_high(points, at) }
-
-  var at_high = List<Bool>(), best: Size = 0
-  for at, point in points {
-    invariant at_high.size == at and best <= max(at - 1, 0)
-    invariant every i in 0..at { points[i].value <= points[best].value }
-    invariant every i in 0..at { at_high[i] == is_at_high(points, i) }
-
-    if point.value >= points[best].value { best = at }
-    at_high.push(best == at)
-  }
-
-  at_high
-}
-
 // The claims above are written in terms of these definitions, which are never compiled.
 
-// No earlier item is higher than this one.
-pub spec fn is_at_high(points: [Point], at: Int) -> Bool {
-  0 <= at < points.size and every earlier in 0..at { points[earlier].value <= points[at].value }
+// The item is back at the high, having climbed from a lower one that came after the peak.
+pub spec fn is_recovery(points: [Point], high: High, peak: Size, at: Int) -> Bool {
+  is_at_high(points, high, at) and any low in peak + 1..at { points[low].value < points[at].value }
 }
 
 // The episode falls from a high, has its lowest item as its bottom, and ends at its first recovery.
 // If it has none, it's open, and runs to the last item.
-pub spec fn is_episode(points: [Point], episode: Episode) -> Bool {
+pub spec fn is_episode(points: [Point], high: High, episode: Episode) -> Bool {
   Episode { peak, bottom, end, is_open } = episode
   peak.index < bottom.index <= end.index < points.size
     and peak == points[peak.index]
     and bottom == points[bottom.index]
     and end == points[end.index]
-    and is_at_high(points, peak.index)
-    and not is_at_high(points, peak.index + 1)
+    and is_at_high(points, high, peak.index)
+    and not is_at_high(points, high, peak.index + 1)
     and is_first_lowest(points, peak.index, end.index, bottom)
-    and (every at in peak.index + 1..end.index { not is_at_high(points, at) })
-    and is_open == not is_at_high(points, end.index)
+    and (every at in peak.index + 1..end.index { not is_recovery(points, high, peak.index, at) })
+    and is_open == not is_recovery(points, high, peak.index, end.index)
     and if is_open { end.index == points.size - 1 }
+}
+
+// Every item after the peak is lower than it, apart from a recovery.
+pub spec fn stays_below_peak(points: [Point], episode: Episode) -> Bool {
+  every at, point in points {
+    if episode.peak.index < at and (at < episode.end.index or episode.is_open) {
+      point.value < episode.peak.value
+    }
+  }
 }
 
 // From `first` to `last`, nothing is lower than `bottom`, and all that's before it is higher.

@@ -1,5 +1,5 @@
-import falls { Episode, Point }
-import ./helpers { all_lists, daily, timed }
+import falls { Episode, High, Point }
+import ./helpers { all_lists, daily, random_walk, timed }
 
 // The positions of each episode's peak, bottom and recovery.
 fn outline(episodes: [Episode]) -> List<(Int, Int, Int?)> {
@@ -40,15 +40,48 @@ test "the widest gaps in value and time are exact" {
   expect episode.depth() == u64.max_value() and episode.length() == u64.max_value()
 }
 
+test "an episode recovers below its peak once the peak is no longer recent" {
+  series = daily([100, 40, 50, 60, 55, 70])
+  expect outline(series.episodes()) == [(0, 1, none)]
+  expect outline(series.episodes(:within(2))) == [(0, 1, 3), (3, 4, 5)]
+  expect series.episodes(:within(2)).map(it => it.regained_peak()) == [false, true]
+}
+
+test "a high that's exactly as old as the limit still counts" {
+  series = timed([(0, 9), (10, 1), (20, 5)])
+  expect series.episodes(:within(20))[0].is_open and not series.episodes(:within(19))[0].is_open
+  expect series.episodes(:last(2))[0].is_open and not series.episodes(:last(1))[0].is_open
+}
+
+test "a drop across a long gap is still a fall" {
+  expect outline(timed([(0, 9), (500, 4), (1000, 2)]).episodes(:within(7))) == [(0, 2, none)]
+}
+
+test "a series that stays at its bottom never recovers" {
+  expect outline(daily([9, 0, 0, 0, 0, 0]).episodes(:within(2))) == [(0, 1, none)]
+}
+
+test "a span of time may be as long as any Int" {
+  series = timed([(Int.min_value(), 9), (-2, 1), (-1, 2), (0, 3)])
+  expect outline(series.episodes(:within(Int.max_value()))) == [(0, 1, 3)]
+}
+
 // A slow version, which compares each item with all of those before it.
-fn plain_episodes(points: [Point]) -> List<Episode> {
+fn plain_episodes(points: [Point], high: High) -> List<Episode> {
   var episodes = List<Episode>()
   for at, point in points {
-    is_below = points[..at].any(earlier => earlier.value > point.value)
+    before = points[..at]
+    recent = match high {
+      :all_time => copy before
+      :within(span) => before.filter(earlier => i128(earlier.time) + span >= point.time)
+      :last(count) => copy before.last_items(count)
+    }
+
+    is_below = (recent + before.last_items(1)).any(earlier => earlier.value > point.value)
     if edit episodes.last() is some(episode) and episode.is_open {
       if point.value < episode.bottom.value { episode.bottom = point }
       episode.end = point
-      episode.is_open = is_below
+      episode.is_open = is_below or point.value == episode.bottom.value
     } else if is_below {
       episodes.push(Episode { peak: points[at - 1], bottom: point, end: point, is_open: true })
     }
@@ -58,13 +91,20 @@ fn plain_episodes(points: [Point]) -> List<Episode> {
 }
 
 test "every short series has the slow version's episodes" {
+  high: High = each(High.all_time, :within(1), :within(3), :last(1), :last(2))
   for values in all_lists(each(0..=6), 4) {
     series = daily(values)
-    expect series.episodes() == plain_episodes(series.points)
+    expect series.episodes(high) == plain_episodes(series.points, high)
   }
 }
 
-test "any series has the slow version's episodes" (values: List<Int>) {
-  series = daily(values)
-  expect series.episodes() == plain_episodes(series.points)
+test "any series has the slow version's episodes" (items: List<(Int, Int)>, high: High) {
+  series = timed(items.sorted_by(item => item.0))
+  expect series.episodes(high) == plain_episodes(series.points, high)
+}
+
+test "long series with gaps and ties have the slow version's episodes" {
+  series = random_walk(seed: each(0..10), size: 200)
+  high: High = each(High.all_time, :within(1), :within(12), :last(12))
+  expect series.episodes(high) == plain_episodes(series.points, high)
 }

@@ -1,4 +1,5 @@
 import falls { Series }
+import random
 
 // A series whose times are 0, 1, 2 and so on.
 pub fn daily(values: [Int]) -> Series {
@@ -13,4 +14,16 @@ pub fn timed(items: [(Int, Int)]) -> Series {
 // Every list of this size whose values are in 0..levels.
 pub fn all_lists(size: Size, levels: Size) -> List<List<Int>> {
   List.filled_by(levels.pow(size), n => List.filled_by(size, at => n / levels.pow(at) % levels))
+}
+
+// Its steps are small, so that times and values often tie.
+pub fn random_walk(seed: Size, size: Size) -> Series {
+  var rng = random.new(u64(seed)), items = List<(Int, Int)>(), time = 0, value = 0
+  for _ in 0..size {
+    time += rng.below(4)
+    value += rng.below(9) - 4
+    items.push((time, value))
+  }
+
+  timed(items)
 }
