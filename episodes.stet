@@ -108,6 +108,28 @@ fn Series.episode_from(self, start: Size, at_high: [Bool], high: ProofOnly<High>
   Episode { peak, bottom, end: @points[@points.size - 1], is_open: true }
 }
 
+// Ranks episodes by depth. Those that tie stay in the order that they were given in.
+pub fn deepest_first(episodes: [Episode]) -> List<Episode> {
+  claim is_permutation(result, episodes)
+  claim every at in 1..result.size {
+    result[at - 1].peak.value - result[at - 1].bottom.value
+      >= result[at].peak.value - result[at].bottom.value
+  }
+
+  episodes.sorted_by(episode => -episode.depth())
+}
+
+// Ranks episodes by length, counting an open one's length so far. Those that tie stay in the order
+// that they were given in.
+pub fn longest_first(episodes: [Episode]) -> List<Episode> {
+  claim is_permutation(result, episodes)
+  claim every at in 1..result.size {
+    result[at - 1].end.time - result[at - 1].peak.time >= result[at].end.time - result[at].peak.time
+  }
+
+  episodes.sorted_by(episode => -episode.length())
+}
+
 // The claims above are written in terms of these definitions, which are never compiled.
 
 // The item is back at the high, having climbed from a lower one that came after the peak.

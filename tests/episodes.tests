@@ -66,6 +66,15 @@ test "a span of time may be as long as any Int" {
   expect outline(series.episodes(:within(Int.max_value()))) == [(0, 1, 3)]
 }
 
+test "episodes rank by depth or by time, and the earlier one wins a tie" {
+  // The depths are 2, 5, 2 and 7, and the lengths are 10, 3, 20 and 10.
+  episodes = timed([(0, 9), (1, 7), (10, 9), (11, 4), (12, 5), (13, 9), (14, 7), (33, 9), (43, 2)])
+    .episodes()
+  expect falls.deepest_first(episodes).map(it => it.peak.time) == [33, 10, 0, 13]
+  expect falls.longest_first(episodes).map(it => it.peak.time) == [13, 0, 33, 10]
+  expect falls.deepest_first([]).is_empty() and falls.longest_first([]).is_empty()
+}
+
 // A slow version, which compares each item with all of those before it.
 fn plain_episodes(points: [Point], high: High) -> List<Episode> {
   var episodes = List<Episode>()
