@@ -1,0 +1,61 @@
+// Picks the best few separate rises or falls.
+
+part of falls
+
+import ./swings
+
+// A rise or a fall, from one item to a later one. It may go the other way for a while in between.
+pub data Move { start: Point, end: Point }
+
+// How far it rose or fell, which is never negative.
+pub fn Move.amount(self) -> i128 { (i128(@end.value) - @start.value).abs() }
+
+// The time from its start to its end.
+pub fn Move.length(self) -> i128 { i128(@end.time) - @start.time }
+
+// Returns at most `limit` separate rises with the greatest total gain, in order of time. There are
+// fewer only if another would add nothing.
+pub fn Series.best_rises(self, limit: Size) -> List<Move> {
+  claim result.size <= limit and are_separate(@points, result)
+
+  @best_moves(:up, limit)
+}
+
+// Returns at most `limit` separate falls with the greatest total loss, in order of time. There are
+// fewer only if another would add nothing.
+pub fn Series.best_falls(self, limit: Size) -> List<Move> {
+  claim result.size <= limit and are_separate(@points, result)
+
+  @best_moves(:down, limit)
+}
+
+type Direction = up | down
+
+// A fall is a rise in the series turned upside down. The least Int has no negation, so the flip is
+// off by one, which changes no difference.
+fn Direction.height(self, value: Int) -> Int {
+  match self {
+    :up => value
+    :down => -1 - value
+  }
+}
+
+fn Series.best_moves(self, direction: Direction, limit: Size) -> List<Move> {
+  claim result.size <= limit and are_separate(@points, result)
+
+  heights = @points.map(point => direction.height(point.value))
+  rises = swings.find_rises(heights, limit)
+  rises.map(rise => Move { start: @points[rise.start], end: @points[rise.end] })
+}
+
+// The claims above are written in terms of these definitions, which are never compiled.
+
+// Each move goes from one of the points to a later one, and ends before the next move starts.
+pub spec fn are_separate(points: [Point], moves: [Move]) -> Bool {
+  every at, move in moves {
+    move.start.index < move.end.index < points.size
+      and move.start == points[move.start.index]
+      and move.end == points[move.end.index]
+      and (at == 0 or moves[at - 1].end.index < move.start.index)
+  }
+}

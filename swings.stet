@@ -1,0 +1,94 @@
+// Searches a list of heights for the few separate rises with the greatest total.
+//
+// The heights break down into nested swings. A rise may have dips inside it, and a dip may have
+// smaller rises inside it. Choosing a rise adds its size to the total, and so does choosing a dip,
+// which cuts the rise around it in two. Either way there's one more rise. No swing is larger than
+// the one around it, so the best choice is just the largest swings.
+
+// Two positions in the heights.
+pub data Span { start: Size, end: Size }
+
+type Swing { span: Span, size: u64 }
+
+// Returns at most `limit` rises, in order. It takes O(n log n) time, whatever the limit is.
+pub fn find_rises(heights: [Int], limit: Size) -> List<Span> {
+  claim result.size <= limit and are_separate(result, heights.size)
+
+  var swings = find_swings(heights)
+
+  // A swing mustn't be chosen without the one around it, which may be no larger, but starts first.
+  swings.sort_by(swing => (-i128(swing.size), swing.span.start))
+
+  var is_turn = List.filled(heights.size, false)
+  for at, swing in swings.first_items(limit) {
+    invariant is_turn.size == heights.size and is_turn.count_of(true) <= 2 * at
+
+    is_turn[swing.span.start] = true
+    is_turn[swing.span.end] = true
+  }
+
+  pair_up(is_turn)
+}
+
+// In order, the ends of the chosen swings are by turns a rise's start and its end.
+fn pair_up(is_turn: [Bool]) -> List<Span> {
+  claim 2 * result.size <= is_turn.count_of(true) and are_separate(result, is_turn.size)
+
+  var rises = List<Span>(), started: Size? = none
+  for at in 0..is_turn.size {
+    invariant 2 * rises.size + Int(started is not none) == is_turn[..at].count_of(true)
+    invariant are_separate(rises, started else at) and if started is some(start) { start < at }
+
+    if not is_turn[at] { continue }
+    if started.take() is some(start) { rises.push(Span { start, end: at }) } else { started = at }
+  }
+
+  rises
+}
+
+fn find_swings(heights: [Int]) -> List<Swing> {
+  claim every swing in result {
+    swing.span.start < heights.size and swing.span.end < heights.size
+  }
+
+  // The rises that may still grow. Each starts above the one before it, and ends no higher.
+  var growing = List<Span>(), swings = List<Swing>()
+  for end in 1..heights.size {
+    var start = end - 1
+    if heights[end] <= heights[start] { continue }
+
+    // Once the heights are back down to a rise's start, there's nothing to gain by extending it.
+    while growing.last() is some(rise) and heights[start] <= heights[rise.start] {
+      add_swing(edit swings, heights, rise)
+      _ = growing.pop()
+    }
+
+    // Once they pass a rise's end, it grows to here, and what lay between is a dip inside it.
+    while growing.last() is some(rise) and heights[end] > heights[rise.end] {
+      add_swing(edit swings, heights, Span { start: rise.end, end: start })
+      start = rise.start
+      _ = growing.pop()
+    }
+
+    growing.push(Span { start, end })
+  }
+
+  for rise in growing { add_swing(edit swings, heights, rise) }
+
+  swings
+}
+
+// A flat stretch is left out, since cutting a rise there would gain nothing.
+fn add_swing(edit swings: List<Swing>, heights: [Int], span: Span) {
+  require span.start < heights.size, span.end < heights.size
+
+  size = u64((i128(heights[span.end]) - heights[span.start]).abs())
+  if size > 0 { swings.push(Swing { span, size }) }
+}
+
+// Each span starts before it ends, and they're in order, share no position and end before `size`.
+pub spec fn are_separate(spans: [Span], size: Int) -> Bool {
+  every at, span in spans {
+    span.start < span.end < size and (at == 0 or spans[at - 1].end < span.start)
+  }
+}
