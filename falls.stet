@@ -4,7 +4,7 @@ pub module
 
 must only panic explicitly
 
-part highs, episodes, moves
+part highs, episodes, moves, totals
 
 // One of the caller's items. `index` is its position in the list that was given to `Series.of`.
 pub data Point { index: Size, time: Int, value: Int }

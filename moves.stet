@@ -17,6 +17,8 @@ pub fn Move.length(self) -> i128 { i128(@end.time) - @start.time }
 // fewer only if another would add nothing.
 pub fn Series.best_rises(self, limit: Size) -> List<Move> {
   claim result.size <= limit and are_separate(@points, result)
+  claim every move in result { gain(move, :up) > 0 }
+  claim is_best(@points, :up, limit, result)
 
   @best_moves(:up, limit)
 }
@@ -25,6 +27,8 @@ pub fn Series.best_rises(self, limit: Size) -> List<Move> {
 // fewer only if another would add nothing.
 pub fn Series.best_falls(self, limit: Size) -> List<Move> {
   claim result.size <= limit and are_separate(@points, result)
+  claim every move in result { gain(move, :down) > 0 }
+  claim is_best(@points, :down, limit, result)
 
   @best_moves(:down, limit)
 }
@@ -42,10 +46,17 @@ fn Direction.height(self, value: Int) -> Int {
 
 fn Series.best_moves(self, direction: Direction, limit: Size) -> List<Move> {
   claim result.size <= limit and are_separate(@points, result)
+  claim every move in result { gain(move, direction) > 0 }
+  claim is_best(@points, direction, limit, result)
 
   heights = @points.map(point => direction.height(point.value))
-  rises = swings.find_rises(heights, limit)
-  rises.map(rise => Move { start: @points[rise.start], end: @points[rise.end] })
+  choice = swings.find_rises(heights, limit)
+  moves = choice.rises.map(rise => Move { start: @points[rise.start], end: @points[rise.end] })
+  if not confirm_best(@points, direction, limit, moves, fee: choice.next_gain) {
+    panic("the largest swings always give the greatest total")
+  }
+
+  moves
 }
 
 // The claims above are written in terms of these definitions, which are never compiled.
@@ -57,5 +68,26 @@ pub spec fn are_separate(points: [Point], moves: [Move]) -> Bool {
       and move.start == points[move.start.index]
       and move.end == points[move.end.index]
       and (at == 0 or moves[at - 1].end.index < move.start.index)
+  }
+}
+
+// How far the move goes in this direction. It's negative if the move goes the other way.
+pub spec fn gain(move: Move, direction: Direction) -> Int {
+  match direction {
+    :up => move.end.value - move.start.value
+    :down => move.start.value - move.end.value
+  }
+}
+
+pub spec fn total_gain(moves: [Move], direction: Direction) -> Int {
+  moves.sum(move => gain(move, direction))
+}
+
+// No choice of up to `limit` separate moves has a greater total than these.
+pub spec fn is_best(points: [Point], direction: Direction, limit: Size, moves: [Move]) -> Bool {
+  every rival: List<Move> {
+    if rival.size <= limit and are_separate(points, rival) {
+      total_gain(rival, direction) <= total_gain(moves, direction)
+    }
   }
 }

@@ -10,9 +10,12 @@ pub data Span { start: Size, end: Size }
 
 type Swing { span: Span, size: u64 }
 
-// Returns at most `limit` rises, in order. It takes O(n log n) time, whatever the limit is.
-pub fn find_rises(heights: [Int], limit: Size) -> List<Span> {
-  claim result.size <= limit and are_separate(result, heights.size)
+// The chosen rises, in order, and what one more would have added to their total.
+pub data Choice { rises: List<Span>, next_gain: u64 }
+
+// Chooses at most `limit` rises. It takes O(n log n) time, whatever the limit is.
+pub fn find_rises(heights: [Int], limit: Size) -> Choice {
+  claim result.rises.size <= limit and are_separate(result.rises, heights.size)
 
   var swings = find_swings(heights)
 
@@ -27,7 +30,7 @@ pub fn find_rises(heights: [Int], limit: Size) -> List<Span> {
     is_turn[swing.span.end] = true
   }
 
-  pair_up(is_turn)
+  Choice { rises: pair_up(is_turn), next_gain: swings.get(limit)?.size else 0 }
 }
 
 // In order, the ends of the chosen swings are by turns a rise's start and its end.
