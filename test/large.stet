@@ -1,0 +1,51 @@
+// Runs every call on a million items, in shapes that would take a quadratic search hours, and
+// prints how long each shape took.
+import falls { Series }
+import random
+
+const size = 1_000_000
+
+type Shape = climbing | sinking | sawtooth | narrowing | widening | noise
+
+fn values_of(shape: Shape) -> List<Int> {
+  var rng = random.new(1)
+  List.filled_by(size, at => match shape {
+    :climbing => at
+    :sinking => -at
+    :sawtooth => at % 2
+    :narrowing => (size - at) * (at % 2 * 2 - 1)
+    :widening => at * (at % 2 * 2 - 1)
+    :noise => rng.below(1000)
+  })
+}
+
+fn check(values: [Int]) {
+  times = List.filled_by(size, at => Int(at))
+  series = Series.of(times, at => at, at => values[at])
+
+  // With no limit, the best rises take in every step up.
+  var climbed = 0
+  for at in 1..size { climbed += max(values[at] - values[at - 1], 0) }
+  if series.best_rises(size).sum(rise => Int(rise.amount())) != climbed {
+    panic("a step was missed")
+  }
+
+  // The package panics if it can't confirm a total.
+  _ = series.best_rises(size / 10)
+
+  // The deepest episode and the one worst fall are found in different ways, and have to agree.
+  depth = falls.deepest_first(series.episodes()).first().map(episode => episode.depth())
+  if depth != series.best_falls(1).first().map(fall => fall.amount()) { panic("the depths differ") }
+
+  // A span that covers the whole series is no limit.
+  if series.episodes(:within(size)) != series.episodes() { panic("the episodes differ") }
+  _ = falls.longest_first(series.episodes(:last(size / 10)))
+}
+
+fn main() {
+  for shape in Shape.all {
+    start = Clock.monotonic()
+    check(values_of(shape))
+    Console.print("{shape.name}: {Clock.monotonic() - start}")
+  }
+}
