@@ -1,2 +1,68 @@
 # falls
-Breaks a series into episodes of falling below an earlier best and climbing back.
+How far did a reservoir, a fund or a fitness score drop from its high, and how long did it take to return? This Stet package breaks a series into episodes of falling and climbing back, ranks them, and picks the best few separate rises or falls.
+
+Add it to your project with `stet add PATH/TO/THIS/FOLDER local/falls`.
+
+```stet
+import local/falls { Series }
+
+data Price { day: Int, cents: Int }
+
+fn main() {
+  prices = [(1, 100), (2, 120), (5, 90), (6, 125), (9, 110)].map(((day, cents)) => Price { day, cents })
+  series = Series.of(prices, time: price => price.day, value: price => price.cents)
+
+  // Prints "down 30 from day 2, back after 4 days" and "down 15 from day 6, open after 3 days".
+  for episode in falls.deepest_first(series.episodes()) {
+    state = if episode.is_open { "open" } else { "back" }
+    Console.print("down {episode.depth()} from day {episode.peak.time}, {state} after {episode.length()} days")
+  }
+
+  // Prints "up 20 from day 1 to day 2" and "up 35 from day 5 to day 6".
+  for rise in series.best_rises(2) {
+    Console.print("up {rise.amount()} from day {rise.start.time} to day {rise.end.time}")
+  }
+}
+```
+
+demo/main.stet is a longer program, with dates and decimals.
+
+## Calls
+| Call | What it does |
+|-|-|
+| `Series.of(items, time, value)` | Reads your items. It fails with `OutOfOrder` if a time is earlier than the one before it. |
+| `series.episodes()` | Returns the episodes below the all-time high, in order. |
+| `series.episodes(:within(span))` | The same, below the high of the items that are at most `span` older than each item. |
+| `series.episodes(:last(count))` | The same, below the high of the `count` items before each item. |
+| `falls.deepest_first(episodes)`, `falls.longest_first(episodes)` | Ranks episodes. Ties keep their order. For the top three, add `.first_items(3)`. |
+| `series.best_rises(limit)`, `series.best_falls(limit)` | Returns at most `limit` separate moves with the greatest total, in order. |
+
+- A **Point** has a `time`, a `value`, and the `index` of your item.
+- An **Episode** has the Points `peak`, `bottom` and `end`, and `is_open`. Its methods are `recovery()`, `regained_peak()`, `depth()`, `length()`, `time_to_bottom()` and `time_to_recover()`. An open episode ends at the last item, and its length is the time so far.
+- A **Move** has the Points `start` and `end`, and the methods `amount()` and `length()`.
+
+An episode recovers at the first item that matches the high, and is above the episode's bottom. A recent high sinks as old items drop out, so against one, a recovery may be lower than the peak. `regained_peak()` tells you whether it got all the way back. The item just before always counts as recent, so a drop across a gap in your data is still a fall.
+
+## Units
+Times and values are Ints, in any unit, so that ties and totals are exact. Depths, amounts and lengths come back in those units, as i128s, since the gap between two Ints may not fit in one. `Int(episode.depth())` converts one.
+
+| You have | Pass |
+|-|-|
+| A Moment | `item.at.ms()` |
+| A Date | `time.days_between(first_day, item.date)` |
+| A Decimal | `item.price.units` |
+| A float | `(item.score * 1000.0).round().to_int() else fail BadScore {}`, for three places. `Series.of` passes your failure on. |
+
+Finding episodes takes O(n) time. Rankings and moves take O(n log n), whatever the limit. On a million items, all of the calls together take less than a second.
+
+## What's proved
+For every series, against either kind of high:
+- Episodes are in order and never overlap, though one's recovery may be the next one's peak. Every item that's below the high is in one.
+- An episode's peak is the last item at the high before a fall. Its bottom is its lowest item, and the first if there's a tie.
+- An episode ends at its first recovery, and is marked open exactly when it has none. It never goes on once the series is back at its peak.
+- A ranking has the same episodes that it was given, with the deepest or longest first.
+- Each chosen rise or fall starts before it ends, no two overlap or share an item, and there are at most `limit`.
+
+**Checked on every call:** each chosen move goes the right way, and no other choice of up to `limit` moves has a greater total. The check is proved to pass only if that's so, and the call panics otherwise. That the search always passes it is only tested, and so is the order of ties in a ranking or among moves.
+
+**Also only tested:** that `Series.of` copies your items faithfully and accepts all that are in order, the methods of Episode and Move, and speed. The tests compare episodes and totals with slow, plain versions, on every series of up to six items with four levels, and on longer random ones.
