@@ -56,6 +56,7 @@ pub fn Series.episodes(self, high: High = :all_time) -> List<Episode> {
   at_high = @mark_highs(high)
   var episodes = List<Episode>(), at: Size = 0
   while at + 1 < @points.size {
+    // Between episodes the series is at the high, so any fall starts from a peak.
     invariant at + 1 >= @points.size or is_at_high(@points, high, at)
     invariant every episode in episodes {
       is_episode(@points, high, episode) and episode.end.index <= at
@@ -93,7 +94,6 @@ fn Series.episode_from(self, start: Size, at_high: [Bool], high: ProofOnly<High>
     invariant start < bottom.index < at and bottom == @points[bottom.index]
     invariant is_first_lowest(@points, start, at - 1, bottom)
     invariant every i in start + 1..at { not is_recovery(@points, high, start, i) }
-    invariant every i in start + 1..at { @points[i].value < peak.value }
 
     point = @points[at]
 

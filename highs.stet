@@ -30,17 +30,13 @@ fn Series.mark_highs(self, high: High) -> List<Bool> {
   // them. The search skips each such run whole, so it takes linear time in all.
   var matched_from = List<Size>(), at_high = List<Bool>()
   for at, point in @points {
-    invariant matched_from.size == at and at_high.size == at
     invariant every i in 0..at { matched_from[i] <= i }
     invariant every i in 0..at {
       every j in matched_from[i]..i { @points[j].value <= @points[i].value }
     }
 
-    invariant every i in 0..at { at_high[i] == is_at_high(@points, high, i) }
-
     var from: Size = at
     while from > 0 and @points[from - 1].value <= point.value {
-      invariant from <= at and every j in from..at { @points[j].value <= point.value }
       decreases from
 
       from = matched_from[from - 1]

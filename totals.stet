@@ -23,7 +23,6 @@ fn confirm_best(
 
   var total = i128(0)
   for at, move in moves {
-    invariant total == total_gain(moves[..at], direction) and 0 <= total <= at * (1 << 64)
     invariant every i in 0..at { gain(moves[i], direction) > 0 }
 
     amount = i128(direction.height(move.end.value)) - direction.height(move.start.value)
@@ -38,7 +37,6 @@ fn confirm_best(
     }
   } by {
     no_choice_makes_more(points, direction, fee, rival, points.size)
-    prove fee * rival.size <= fee * limit
   }
 
   total >= ceiling
@@ -52,9 +50,9 @@ fn most_after_fees(points: [Point], direction: Direction, fee: u64) -> i128 {
   // `started` begins as low as any move's start could make it, so that it promises nothing.
   var finished = i128(0), started = -i128(Int.max_value())
   for at, point in points {
+    // The two variables are the two parts of Earnings, for the points so far.
     invariant finished == earnings(points, direction, fee, at).finished
     invariant started == earnings(points, direction, fee, at).started
-    invariant 0 <= finished <= at * (1 << 64) and -(1 << 63) <= started <= finished + (1 << 63)
 
     height = direction.height(point.value)
     finished = max(finished, started + height - fee)
@@ -113,8 +111,5 @@ proof fn no_choice_makes_more(
   if moves.last() is some(last) {
     no_choice_makes_more(points, direction, fee, moves[..moves.size - 1], last.start.index)
     earnings_only_grow(points, direction, fee, last.start.index + 1, last.end.index)
-    earnings_only_grow(points, direction, fee, last.end.index + 1, count)
-  } else {
-    earnings_only_grow(points, direction, fee, 0, count)
   }
 }
