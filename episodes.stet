@@ -36,6 +36,7 @@ pub fn Episode.time_to_recover(self) -> i128? {
 
 // Returns every episode, in order of time.
 pub fn Series.episodes(self, high: High = :all_time) -> List<Episode> {
+  claim terminates
   claim every episode in result { is_episode(@points, high, episode) }
 
   // An episode never goes on after the series is back at its peak. Against the all-time high, it
@@ -85,6 +86,7 @@ fn Series.episode_from(self, start: Size, at_high: [Bool], high: ProofOnly<High>
   require start + 1 < @points.size, at_high.size == @points.size
   proved require every at in 0..@points.size { at_high[at] == is_at_high(@points, high, at) }
   proved require at_high[start] and not at_high[start + 1]
+  claim result.end.index > start
   claim result.peak.index == start and is_episode(@points, high, result)
   claim stays_below_peak(@points, result)
 

@@ -75,6 +75,10 @@ fn expect_best(series: Series, limit: Size) {
       expect move.start == series.points[move.start.index]
         and move.end == series.points[move.end.index]
       expect move.amount() == (i128(move.end.value) - move.start.value) * sign
+
+      // It has no flat stretch at either end.
+      expect series.points[move.start.index + 1].value != move.start.value
+      expect series.points[move.end.index - 1].value != move.end.value
       total += move.amount()
       last_end = move.end.index
     }
