@@ -55,26 +55,25 @@ pub fn Series.episodes(self, high: High = :all_time) -> List<Episode> {
   claim every at in 0..@points.size { is_at_high(@points, high, at) or is_covered(result, at) }
 
   at_high = @mark_highs(high)
-  var episodes = List<Episode>(), at: Size = 0
-  while at + 1 < @points.size {
-    // Between episodes the series is at the high, so any fall starts from a peak.
-    invariant at + 1 >= @points.size or is_at_high(@points, high, at)
+  var episodes = List<Episode>(), done: Size = 0
+  for at in 1..@points.size {
+    // The items up to `done` are dealt with. That one is at the high, so a fall starts from a peak.
+    invariant at - 1 <= done and (done + 1 >= @points.size or is_at_high(@points, high, done))
     invariant every episode in episodes {
-      is_episode(@points, high, episode) and episode.end.index <= at
+      is_episode(@points, high, episode) and episode.end.index <= done
     }
 
-    invariant every i in 0..min(at + 1, @points.size) {
+    invariant every i in 0..min(done + 1, @points.size) {
       is_at_high(@points, high, i) or is_covered(episodes, i)
     }
 
-    decreases @points.size - at
-
-    if at_high[at + 1] {
-      at += 1
+    if at <= done { continue }
+    if at_high[at] {
+      done = at
     } else {
-      episode = @episode_from(at, at_high, proof_only(high))
+      episode = @episode_from(at - 1, at_high, proof_only(high))
       episodes.push(episode)
-      at = episode.end.index
+      done = episode.end.index
     }
   }
 
