@@ -12,25 +12,46 @@ pub data Episode {
 
 // The item at which the episode recovered, or none if it's still open.
 pub fn Episode.recovery(self) -> Point? {
+  claim (result is none) == @is_open and if result is some(point) { point == @end }
+
   if @is_open { none } else { @end }
 }
 
 // Whether the series got all the way back to the peak. Against a recent high, an episode can
 // recover without that, once the peak is too old to count.
-pub fn Episode.regained_peak(self) -> Bool { @end.value >= @peak.value }
+pub fn Episode.regained_peak(self) -> Bool {
+  claim result == not (@end.value < @peak.value)
+
+  @end.value >= @peak.value
+}
 
 // How far the bottom is below the peak. It's an i128 because the gap between two Ints may not fit
 // in an Int.
-pub fn Episode.depth(self) -> i128 { i128(@peak.value) - @bottom.value }
+pub fn Episode.depth(self) -> i128 {
+  claim @bottom.value + result == @peak.value
+
+  i128(@peak.value) - @bottom.value
+}
 
 // The time from the peak to the recovery, or to the last item if the episode is open.
-pub fn Episode.length(self) -> i128 { i128(@end.time) - @peak.time }
+pub fn Episode.length(self) -> i128 {
+  claim @peak.time + result == @end.time
+
+  i128(@end.time) - @peak.time
+}
 
 // The time from the peak to the bottom.
-pub fn Episode.time_to_bottom(self) -> i128 { i128(@bottom.time) - @peak.time }
+pub fn Episode.time_to_bottom(self) -> i128 {
+  claim @peak.time + result == @bottom.time
+
+  i128(@bottom.time) - @peak.time
+}
 
 // The time from the bottom to the recovery, or none if the episode is open.
 pub fn Episode.time_to_recover(self) -> i128? {
+  claim (result is none) == @is_open
+    and if result is some(time) { @bottom.time + time == @end.time }
+
   if @is_open { none } else { i128(@end.time) - @bottom.time }
 }
 
@@ -53,6 +74,22 @@ pub fn Series.episodes(self, high: High = :all_time) -> List<Episode> {
 
   // No fall is missed.
   claim every at in 0..@points.size { is_at_high(@points, high, at) or is_covered(result, at) }
+
+  // Every episode has some depth, and none of its durations is negative.
+  claim every episode in result {
+    episode.depth() > 0
+      and 0 <= episode.time_to_bottom() <= episode.length()
+      and if episode.time_to_recover() is some(time) {
+        episode.time_to_bottom() + time == episode.length()
+      }
+  }
+
+  // An episode has regained its peak exactly when one of its later items is at least as high.
+  claim every episode in result {
+    episode.regained_peak() == any at, point in @points {
+      episode.peak.index < at <= episode.end.index and point.value >= episode.peak.value
+    }
+  }
 
   at_high = @mark_highs(high)
   var episodes = List<Episode>(), done: Size = 0

@@ -8,10 +8,18 @@ import ./swings
 pub data Move { start: Point, end: Point }
 
 // How far it rose or fell, which is never negative.
-pub fn Move.amount(self) -> i128 { (i128(@end.value) - @start.value).abs() }
+pub fn Move.amount(self) -> i128 {
+  claim result == max(gain(self, :up), gain(self, :down))
+
+  (i128(@end.value) - @start.value).abs()
+}
 
 // The time from its start to its end.
-pub fn Move.length(self) -> i128 { i128(@end.time) - @start.time }
+pub fn Move.length(self) -> i128 {
+  claim @start.time + result == @end.time
+
+  i128(@end.time) - @start.time
+}
 
 // Returns at most `limit` separate rises with the greatest total gain, in order of time. There are
 // fewer only if another would add nothing.

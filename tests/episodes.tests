@@ -33,6 +33,12 @@ test "a recovery may be the next peak" {
   expect outline(daily([5, 1, 5, 2]).episodes()) == [(0, 1, 2), (2, 3, none)]
 }
 
+test "a series that comes back to exactly its peak has regained it" {
+  expect daily([5, 1, 5]).episodes()[0].regained_peak()
+  expect daily([5, 1, 6]).episodes()[0].regained_peak()
+  expect not daily([5, 1, 4]).episodes()[0].regained_peak()
+}
+
 test "the widest gaps in value and time are exact" {
   low = Int.min_value()
   high = Int.max_value()
