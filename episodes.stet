@@ -154,6 +154,8 @@ pub fn deepest_first(episodes: [Episode]) -> List<Episode> {
       >= result[at].peak.value - result[at].bottom.value
   }
 
+  claim keeps_ties(result, episodes, (a, b) => a.depth() > b.depth())
+
   episodes.sorted_by(episode => -episode.depth())
 }
 
@@ -164,6 +166,8 @@ pub fn longest_first(episodes: [Episode]) -> List<Episode> {
   claim every at in 1..result.size {
     result[at - 1].end.time - result[at - 1].peak.time >= result[at].end.time - result[at].peak.time
   }
+
+  claim keeps_ties(result, episodes, (a, b) => a.length() > b.length())
 
   episodes.sorted_by(episode => -episode.length())
 }

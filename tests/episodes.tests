@@ -81,6 +81,13 @@ test "episodes rank by depth or by time, and the earlier one wins a tie" {
   expect falls.deepest_first([]).is_empty() and falls.longest_first([]).is_empty()
 }
 
+test "ties keep the order that they were given in, so one ranking can break another's ties" {
+  // The depths are 2, 2, 5 and 5, and the lengths are 2, 3, 2 and 3.
+  episodes = daily([9, 7, 9, 7, 7, 9, 4, 9, 4, 4, 9]).episodes()
+  expect falls.deepest_first(falls.longest_first(episodes)).map(it => it.peak.time) == [7, 5, 2, 0]
+  expect falls.longest_first(falls.deepest_first(episodes)).map(it => it.peak.time) == [7, 2, 5, 0]
+}
+
 // A slow version, which compares each item with all of those before it.
 fn plain_episodes(points: [Point], high: High) -> List<Episode> {
   var episodes = List<Episode>()
