@@ -33,6 +33,21 @@ pub fn Series.of<T, E>(
   time: fn(T) -> Int fails E,
   value: fn(T) -> Int fails E,
 ) -> Series fails OutOfOrder | E {
+  // There's a point for each item, with that item's time and value.
+  claim if succeeds {
+    result.points.size == items.size and every at, point in result.points {
+      point.time == time(items[at]) and point.value == value(items[at])
+    }
+  }
+
+  // Items that can be read are only refused if one goes back in time, and the first such is named.
+  claim if fails and every item in items { time(item) succeeds and value(item) succeeds } {
+    fails OutOfOrder { index }
+      and 0 < index < items.size
+      and time(items[index]) < time(items[index - 1])
+      and every at in 1..index { time(items[at - 1]) <= time(items[at]) }
+  }
+
   var points = List<Point>()
   for index, item in items {
     point = Point { index, time: time(item), value: value(item) }

@@ -15,6 +15,22 @@ test "the caller's own failure is passed on" {
   expect read_levels([Reading { day: 3, level: "dry" }]) fails Unreadable {}
 }
 
+test "functions that keep state are called once for each item, in order" {
+  var day = 0, balance = 0
+  series = Series.of(
+    [5, -2, 4],
+    _ => {
+      day += 1
+      day
+    },
+    change => {
+      balance += change
+      balance
+    },
+  )
+  expect series.points.map(point => (point.time, point.value)) == [(1, 5), (2, 3), (3, 7)]
+}
+
 test "the first item that goes back in time is refused" (times: List<Int>) {
   for at in 1..times.size {
     if times[at] < times[at - 1] {

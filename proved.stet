@@ -1,0 +1,16 @@
+// This file is only here for its proofs, and the package's users can't import it.
+
+import ./falls { Series }
+
+pub data Item { time: Int?, value: Int? }
+pub data Unreadable {}
+
+// `Series.of` is only proved for the functions that this package passes it. These two can give any
+// time and any value, or fail, at any item, so they stand in for a caller's own.
+pub fn read_any_items(items: [Item]) -> Series {
+  Series.of(
+    items,
+    time: item => item.time else fail Unreadable {},
+    value: item => item.value else fail Unreadable {},
+  )
+}
