@@ -19,10 +19,10 @@
 5. Each chosen rise or fall starts before it ends, none overlap, and there are no more than I asked for.
 6. No other choice of that many rises, or falls, has a greater total.
 7. Items that are out of order are refused, and any others get an exact answer.
+8. Of the choices with the greatest total, the one returned has the fewest moves. Of those, each of
+   its moves ends earliest. Of those, each starts latest. That leaves exactly one.
 
 ## Other rules
 - An empty series is allowed, and has no episodes or moves.
 - A recent high's span or count is at least 1, and a limit on moves is at least 0. Their types say so.
 - A chosen move has no flat stretch at either end.
-- If several choices of moves have the same total, a series always gets the same one, and it has the
-  fewest moves. Of two equal rises, the earlier is preferred.

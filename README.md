@@ -43,6 +43,8 @@ demo/main.stet is a longer program, with dates and decimals.
 
 An episode recovers at the first item that matches the high, and is above the episode's bottom. A recent high sinks as old items drop out, so against one, a recovery may be lower than the peak. `regained_peak()` tells you whether it got all the way back. The item just before always counts as recent, so a drop across a gap in your data is still a fall.
 
+If several choices of moves have the greatest total, you get the one with the fewest moves, then the earliest ends, and then the latest starts. With a limit of 1, the values 0, 5, 0, 5 give the rise from index 0 to 1, and 0, 5, 0, 6 give the one from 2 to 3.
+
 ## Units
 Times and values are Ints, in any unit, so that ties and totals are exact. Depths, amounts and lengths come back in those units, as i128s, since the gap between two Ints may not fit in one. `Int(episode.depth())` converts one.
 
