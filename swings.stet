@@ -5,6 +5,8 @@
 // which cuts the rise around it in two. Either way there's one more rise. No swing is larger than
 // the one around it, so the best choice is just the largest swings.
 
+part proofs/scores, proofs/layout
+
 // Two positions in the heights.
 pub data Span { start: Size, end: Size }
 
@@ -17,11 +19,7 @@ pub data Choice { rises: List<Span>, next_gain: u64 }
 pub fn find_rises(heights: [Int], limit: Size) -> Choice {
   claim result.rises.size <= limit and are_separate(result.rises, heights.size)
 
-  var swings = find_swings(heights)
-
-  // A swing mustn't be chosen without the one around it, which may be no larger, but starts first.
-  swings.sort_by(swing => (-i128(swing.size), swing.span.start))
-
+  swings = ranked_swings(heights)
   var is_turn = List.filled(heights.size, false)
   for at, swing in swings.first_items(limit) {
     invariant is_turn.size == heights.size and is_turn.count_of(true) <= 2 * at
@@ -49,25 +47,44 @@ fn pair_up(is_turn: [Bool]) -> List<Span> {
   rises
 }
 
+fn ranked_swings(heights: [Int]) -> List<Swing> {
+  claim are_swings(heights, result) and are_ranked(heights, result)
+
+  var swings = find_swings(heights)
+
+  // A swing mustn't be chosen without the one around it, which may be no larger, but starts first.
+  swings.sort_by(swing => (-i128(swing.size), swing.span.start))
+  swings
+}
+
 fn find_swings(heights: [Int]) -> List<Swing> {
-  claim every swing in result {
-    swing.span.start < heights.size and swing.span.end < heights.size
-  }
+  claim are_swings(heights, result)
 
   // The rises that may still grow. Each starts above the one before it, and ends no higher.
   var growing = List<Span>(), swings = List<Swing>()
   for end in 1..heights.size {
+    invariant is_laid_out(heights, swings, growing, end - 1)
+    invariant every swing in swings { swing.span.end < end - 1 }
+
     var start = end - 1
     if heights[end] <= heights[start] { continue }
 
     // Once the heights are back down to a rise's start, there's nothing to gain by extending it.
     while growing.last() is some(rise) and heights[start] <= heights[rise.start] {
+      invariant is_laid_out(heights, swings, growing, start)
+      invariant every swing in swings { swing.span.end < start }
+
       add_swing(edit swings, heights, rise)
       _ = growing.pop()
     }
 
     // Once they pass a rise's end, it grows to here, and what lay between is a dip inside it.
     while growing.last() is some(rise) and heights[end] > heights[rise.end] {
+      invariant is_laid_out(heights, swings, growing, start)
+        and is_free_rise(heights, swings, start, end)
+      invariant every swing in swings { swing.span.end < end }
+      invariant every earlier in growing { climb(heights, earlier.start, start) > 0 }
+
       add_swing(edit swings, heights, Span { start: rise.end, end: start })
       start = rise.start
       _ = growing.pop()
@@ -76,7 +93,14 @@ fn find_swings(heights: [Int]) -> List<Swing> {
     growing.push(Span { start, end })
   }
 
-  for rise in growing { add_swing(edit swings, heights, rise) }
+  for at, rise in growing {
+    invariant are_swings(heights, swings)
+    invariant every i in at..growing.size {
+      is_free_rise(heights, swings, growing[i].start, growing[i].end)
+    }
+
+    add_swing(edit swings, heights, rise)
+  }
 
   swings
 }
