@@ -5,7 +5,7 @@
 // which cuts the rise around it in two. Either way there's one more rise. No swing is larger than
 // the one around it, so the best choice is just the largest swings.
 
-part proofs/scores, proofs/layout
+part proofs/scores, proofs/layout, proofs/nesting, proofs/steps
 
 // Two positions in the heights.
 pub data Span { start: Size, end: Size }
@@ -48,7 +48,7 @@ fn pair_up(is_turn: [Bool]) -> List<Span> {
 }
 
 fn ranked_swings(heights: [Int]) -> List<Swing> {
-  claim are_swings(heights, result) and are_ranked(heights, result)
+  claim are_swings(heights, result) and are_ranked(heights, result) and take_turns(heights, result)
 
   var swings = find_swings(heights)
 
@@ -58,25 +58,34 @@ fn ranked_swings(heights: [Int]) -> List<Swing> {
 }
 
 fn find_swings(heights: [Int]) -> List<Swing> {
-  claim are_swings(heights, result)
+  claim are_swings(heights, result) and take_turns(heights, result)
 
   // The rises that may still grow. Each starts above the one before it, and ends no higher.
   var growing = List<Span>(), swings = List<Swing>()
+  proof at_first(heights)
   for end in 1..heights.size {
+    invariant is_sound(heights, swings, growing, end - 1)
     invariant is_laid_out(heights, swings, growing, end - 1)
     invariant every swing in swings { swing.span.end < end - 1 }
 
     var start = end - 1
-    if heights[end] <= heights[start] { continue }
+    if heights[end] <= heights[start] {
+      proof step_down(heights, swings, growing, start)
+      continue
+    }
 
     // Once the heights are back down to a rise's start, there's nothing to gain by extending it.
     while growing.last() is some(rise) and heights[start] <= heights[rise.start] {
       invariant is_laid_out(heights, swings, growing, start)
       invariant every swing in swings { swing.span.end < start }
+      invariant is_sound(heights, swings, growing, start)
 
+      proof finish_last(heights, swings, growing, start)
       add_swing(edit swings, heights, rise)
       _ = growing.pop()
     }
+
+    proof step_up(heights, swings, growing, Span { start, end })
 
     // Once they pass a rise's end, it grows to here, and what lay between is a dip inside it.
     while growing.last() is some(rise) and heights[end] > heights[rise.end] {
@@ -84,7 +93,9 @@ fn find_swings(heights: [Int]) -> List<Swing> {
         and is_free_rise(heights, swings, start, end)
       invariant every swing in swings { swing.span.end < end }
       invariant every earlier in growing { climb(heights, earlier.start, start) > 0 }
+      invariant is_sound(heights, swings, growing + [Span { start, end }], end)
 
+      proof extend_last(heights, swings, growing, Span { start, end })
       add_swing(edit swings, heights, Span { start: rise.end, end: start })
       start = rise.start
       _ = growing.pop()
@@ -93,8 +104,9 @@ fn find_swings(heights: [Int]) -> List<Swing> {
     growing.push(Span { start, end })
   }
 
+  proof nested_at_end(heights, swings, growing, max(heights.size - 1, 0))
   for at, rise in growing {
-    invariant are_swings(heights, swings)
+    invariant are_swings(heights, swings) and will_take_turns(heights, swings, growing[at..])
     invariant every i in at..growing.size {
       is_free_rise(heights, swings, growing[i].start, growing[i].end)
     }

@@ -1,0 +1,58 @@
+// Each of the four steps that `find_swings` can take keeps what's known about the swings so far.
+
+part of swings
+
+spec fn is_sound(heights: [Int], swings: [Swing], growing: [Span], now: Int) -> Bool {
+  opaque
+  are_nested(heights, swings, growing, now)
+}
+
+// What `add_swing` makes of the swings.
+spec fn with_swing(heights: [Int], swings: [Swing], span: Span) -> [Swing] {
+  size = u64.of(climb(heights, span.start, span.end).abs()) else u64.max_value()
+  if size > 0 { swings + [Swing { span, size }] } else { swings }
+}
+
+proof fn at_first(heights: [Int]) { claim is_sound(heights, [], [], 0) }
+
+proof fn step_down(heights: [Int], swings: [Swing], growing: [Span], now: Int) {
+  require is_sound(heights, swings, growing, now), is_laid_out(heights, swings, growing, now)
+  require now >= 0, climb(heights, now, now + 1) <= 0
+  claim is_sound(heights, swings, growing, now + 1)
+}
+
+proof fn finish_last(heights: [Int], swings: [Swing], growing: [Span], now: Int) {
+  require is_sound(heights, swings, growing, now), is_laid_out(heights, swings, growing, now)
+
+  spec last = growing.size - 1
+
+  require last >= 0, climb(heights, growing[last].start, now) <= 0
+
+  claim is_sound(heights, with_swing(heights, swings, growing[last]), growing[..last], now)
+}
+
+proof fn step_up(heights: [Int], swings: [Swing], growing: [Span], step: Span) {
+  require is_sound(heights, swings, growing, step.start),
+    is_laid_out(heights, swings, growing, step.start)
+  require step.end == step.start + 1
+  claim is_sound(heights, swings, growing + [step], step.end)
+}
+
+proof fn extend_last(heights: [Int], swings: [Swing], growing: [Span], next: Span) {
+  spec last = growing.size - 1
+
+  require is_sound(heights, swings, growing + [next], next.end)
+  require last >= 0, overtakes(heights, growing[last], next)
+
+  spec dip = Span { start: growing[last].end, end: next.start }
+  spec joined = Span { start: growing[last].start, end: next.end }
+  claim is_sound(heights, with_swing(heights, swings, dip), growing[..last] + [joined], next.end)
+}
+
+// The next rise starts within the range of this one's heights, and ends above it.
+spec fn overtakes(heights: [Int], rise: Span, next: Span) -> Bool {
+  rise.start < rise.end <= next.start < next.end
+    and climb(heights, rise.start, next.start) > 0
+    and climb(heights, rise.end, next.start) <= 0
+    and climb(heights, rise.end, next.end) > 0
+}
