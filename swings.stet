@@ -5,7 +5,7 @@
 // which cuts the rise around it in two. Either way there's one more rise. No swing is larger than
 // the one around it, so the best choice is just the largest swings.
 
-part proofs/scores, proofs/layout, proofs/nesting, proofs/steps
+part proofs/scores, proofs/layout, proofs/nesting, proofs/ceiling, proofs/steps
 
 // Two positions in the heights.
 pub data Span { start: Size, end: Size }
@@ -48,7 +48,8 @@ fn pair_up(is_turn: [Bool]) -> List<Span> {
 }
 
 fn ranked_swings(heights: [Int]) -> List<Swing> {
-  claim are_swings(heights, result) and are_ranked(heights, result) and take_turns(heights, result)
+  claim are_swings(heights, result) and are_ranked(heights, result)
+  claim take_turns(heights, result) and are_ceiling(heights, result)
 
   var swings = find_swings(heights)
 
@@ -58,7 +59,7 @@ fn ranked_swings(heights: [Int]) -> List<Swing> {
 }
 
 fn find_swings(heights: [Int]) -> List<Swing> {
-  claim are_swings(heights, result) and take_turns(heights, result)
+  claim are_swings(heights, result) and take_turns(heights, result) and are_ceiling(heights, result)
 
   // The rises that may still grow. Each starts above the one before it, and ends no higher.
   var growing = List<Span>(), swings = List<Swing>()
@@ -104,9 +105,10 @@ fn find_swings(heights: [Int]) -> List<Swing> {
     growing.push(Span { start, end })
   }
 
-  proof nested_at_end(heights, swings, growing, max(heights.size - 1, 0))
+  proof at_last(heights, swings, growing)
   for at, rise in growing {
     invariant are_swings(heights, swings) and will_take_turns(heights, swings, growing[at..])
+    invariant will_be_ceiling(heights, swings, growing[at..])
     invariant every i in at..growing.size {
       is_free_rise(heights, swings, growing[i].start, growing[i].end)
     }

@@ -4,7 +4,7 @@ part of swings
 
 spec fn is_sound(heights: [Int], swings: [Swing], growing: [Span], now: Int) -> Bool {
   opaque
-  are_nested(heights, swings, growing, now)
+  are_nested(heights, swings, growing, now) and cover_earnings(heights, swings, growing, now)
 }
 
 // What `add_swing` makes of the swings.
@@ -19,6 +19,8 @@ proof fn step_down(heights: [Int], swings: [Swing], growing: [Span], now: Int) {
   require is_sound(heights, swings, growing, now), is_laid_out(heights, swings, growing, now)
   require now >= 0, climb(heights, now, now + 1) <= 0
   claim is_sound(heights, swings, growing, now + 1)
+
+  no_better_end(heights, growing, now, now)
 }
 
 proof fn finish_last(heights: [Int], swings: [Swing], growing: [Span], now: Int) {
@@ -36,6 +38,8 @@ proof fn step_up(heights: [Int], swings: [Swing], growing: [Span], step: Span) {
     is_laid_out(heights, swings, growing, step.start)
   require step.end == step.start + 1
   claim is_sound(heights, swings, growing + [step], step.end)
+
+  no_better_end(heights, growing, step.start, step.start)
 }
 
 proof fn extend_last(heights: [Int], swings: [Swing], growing: [Span], next: Span) {
@@ -47,6 +51,17 @@ proof fn extend_last(heights: [Int], swings: [Swing], growing: [Span], next: Spa
   spec dip = Span { start: growing[last].end, end: next.start }
   spec joined = Span { start: growing[last].start, end: next.end }
   claim is_sound(heights, with_swing(heights, swings, dip), growing[..last] + [joined], next.end)
+}
+
+proof fn at_last(heights: [Int], swings: [Swing], growing: [Span]) {
+  spec now = max(heights.size - 1, 0)
+
+  require is_sound(heights, swings, growing, now), is_laid_out(heights, swings, growing, now)
+
+  claim will_take_turns(heights, swings, growing) and will_be_ceiling(heights, swings, growing)
+
+  nested_at_end(heights, swings, growing, now)
+  no_better_end(heights, growing, now, now)
 }
 
 // The next rise starts within the range of this one's heights, and ends above it.
