@@ -5,7 +5,7 @@
 // which cuts the rise around it in two. Either way there's one more rise. No swing is larger than
 // the one around it, so the best choice is just the largest swings.
 
-part proofs/scores, proofs/layout, proofs/nesting, proofs/ceiling, proofs/steps
+part proofs/scores, proofs/layout, proofs/nesting, proofs/ceiling, proofs/steps, proofs/choice
 
 // Two positions in the heights.
 pub data Span { start: Size, end: Size }
@@ -18,27 +18,39 @@ pub data Choice { rises: List<Span>, next_gain: u64 }
 // Chooses at most `limit` rises. It takes O(n log n) time, whatever the limit is.
 pub fn find_rises(heights: [Int], limit: Size) -> Choice {
   claim result.rises.size <= limit and are_separate(result.rises, heights.size)
+  claim is_top_score(heights, limit, score(heights, result.rises))
 
   swings = ranked_swings(heights)
   var is_turn = List.filled(heights.size, false)
   for at, swing in swings.first_items(limit) {
     invariant is_turn.size == heights.size and is_turn.count_of(true) <= 2 * at
+    invariant are_turns(is_turn, swings[..at])
 
     is_turn[swing.span.start] = true
     is_turn[swing.span.end] = true
   }
 
+  proof first_swings_score_most(heights, swings, limit, is_turn)
   Choice { rises: pair_up(is_turn), next_gain: swings.get(limit)?.size else 0 }
 }
 
 // In order, the ends of the chosen swings are by turns a rise's start and its end.
 fn pair_up(is_turn: [Bool]) -> List<Span> {
   claim 2 * result.size <= is_turn.count_of(true) and are_separate(result, is_turn.size)
+  claim every heights: List<Int> {
+    whole = tally(heights, is_turn, is_turn.size)
+    whole.is_rising or score(heights, result) == whole.score
+  }
 
   var rises = List<Span>(), started: Size? = none
   for at in 0..is_turn.size {
     invariant 2 * rises.size + Int(started is not none) == is_turn[..at].count_of(true)
     invariant are_separate(rises, started else at) and if started is some(start) { start < at }
+    invariant every heights: List<Int> {
+      pending = if started is some(start) { start_score(heights, start) } else { 0 }
+      tally(heights, is_turn, at)
+        == Tally { score: score(heights, rises) + pending, is_rising: started is not none }
+    }
 
     if not is_turn[at] { continue }
     if started.take() is some(start) { rises.push(Span { start, end: at }) } else { started = at }

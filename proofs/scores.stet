@@ -6,6 +6,13 @@
 
 part of swings
 
+// No choice of up to `limit` separate rises scores more than `top`.
+pub spec fn is_top_score(heights: [Int], limit: Int, top: Int) -> Bool {
+  every rival: List<Span> {
+    if rival.size <= limit and are_separate(rival, heights.size) { score(heights, rival) <= top }
+  }
+}
+
 pub spec fn score(heights: [Int], rises: [Span]) -> Int {
   rises.sum(rise => rise_score(heights, rise.start, rise.end))
 }
