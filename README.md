@@ -64,7 +64,7 @@ For every series, against either kind of high:
 - An episode ends at its first recovery, and is marked open exactly when it has none. It never goes on once the series is back at its peak.
 - A ranking has the same episodes that it was given, with the deepest or longest first.
 - Each chosen rise or fall starts before it ends, no two overlap or share an item, and there are at most `limit`.
+- Each chosen move goes the right way, and no other choice of up to `limit` moves has a greater total.
+- `episodes`, `best_rises` and `best_falls` always return, and never panic.
 
-**Checked on every call:** each chosen move goes the right way, and no other choice of up to `limit` moves has a greater total. The check is proved to pass only if that's so, and the call panics otherwise. That the search always passes it is only tested, and so is the order of ties in a ranking or among moves.
-
-**Also only tested:** that `Series.of` copies your items faithfully and accepts all that are in order, the methods of Episode and Move, and speed. The tests compare episodes and totals with slow, plain versions, on every series of up to six items with four levels, and on longer random ones.
+**Only tested:** the order of ties among moves, and speed. The tests compare episodes and totals with slow, plain versions, on every series of up to six items with four levels, and on longer random ones.

@@ -57,6 +57,7 @@ pub fn Episode.time_to_recover(self) -> i128? {
 
 // Returns every episode, in order of time.
 pub fn Series.episodes(self, high: High = :all_time) -> List<Episode> {
+  claim never panics
   claim terminates
   claim every episode in result { is_episode(@points, high, episode) }
 
@@ -148,6 +149,7 @@ fn Series.episode_from(self, start: Size, at_high: [Bool], high: ProofOnly<High>
 
 // Ranks episodes by depth. Those that tie stay in the order that they were given in.
 pub fn deepest_first(episodes: [Episode]) -> List<Episode> {
+  claim never panics
   claim is_permutation(result, episodes)
   claim every at in 1..result.size {
     result[at - 1].peak.value - result[at - 1].bottom.value
@@ -162,6 +164,7 @@ pub fn deepest_first(episodes: [Episode]) -> List<Episode> {
 // Ranks episodes by length, counting an open one's length so far. Those that tie stay in the order
 // that they were given in.
 pub fn longest_first(episodes: [Episode]) -> List<Episode> {
+  claim never panics
   claim is_permutation(result, episodes)
   claim every at in 1..result.size {
     result[at - 1].end.time - result[at - 1].peak.time >= result[at].end.time - result[at].peak.time

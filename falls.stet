@@ -2,10 +2,11 @@
 
 pub module
 
+// `must not panic` would also bind the functions that callers pass to `Series.of`.
 must only panic explicitly
 must terminate
 
-part highs, episodes, moves, totals
+part highs, episodes, moves, proofs/moves
 
 // One of the caller's items. `index` is its position in the list that was given to `Series.of`.
 pub data Point { index: Size, time: Int, value: Int }

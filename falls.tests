@@ -41,14 +41,3 @@ test "the first item that goes back in time is refused" (times: List<Int>) {
 
   expect Series.of(times, time => time, _ => 0).points.map(point => point.time) == times
 }
-
-test "the check on a choice of moves refuses one that isn't the best, whatever the fee" {
-  points = Series.of([1, 6, 3, 9], _ => 0, value => value).points
-  whole = Move { start: points[0], end: points[3] }
-  first = Move { start: points[0], end: points[1] }
-  fee = u64(each(0..12))
-  expect confirm_best(points, :up, 1, [whole], fee) == (3 <= fee <= 8)
-  expect not confirm_best(points, :up, 1, [first], fee)
-  expect not confirm_best(points, :up, 2, [whole], fee)
-  expect not confirm_best(points, :down, 1, [whole], fee)
-}

@@ -24,6 +24,8 @@ pub fn Move.length(self) -> i128 {
 // Returns at most `limit` separate rises with the greatest total gain, in order of time. There are
 // fewer only if another would add nothing.
 pub fn Series.best_rises(self, limit: Size) -> List<Move> {
+  claim never panics
+  claim terminates
   claim result.size <= limit and are_separate(@points, result)
   claim every move in result { gain(move, :up) > 0 }
   claim is_best(@points, :up, limit, result)
@@ -34,6 +36,8 @@ pub fn Series.best_rises(self, limit: Size) -> List<Move> {
 // Returns at most `limit` separate falls with the greatest total loss, in order of time. There are
 // fewer only if another would add nothing.
 pub fn Series.best_falls(self, limit: Size) -> List<Move> {
+  claim never panics
+  claim terminates
   claim result.size <= limit and are_separate(@points, result)
   claim every move in result { gain(move, :down) > 0 }
   claim is_best(@points, :down, limit, result)
@@ -58,10 +62,13 @@ fn Series.best_moves(self, direction: Direction, limit: Size) -> List<Move> {
   claim is_best(@points, direction, limit, result)
 
   heights = @points.map(point => direction.height(point.value))
-  choice = swings.find_rises(heights, limit)
-  moves = choice.rises.map(rise => Move { start: @points[rise.start], end: @points[rise.end] })
-  if not confirm_best(@points, direction, limit, moves, fee: choice.next_gain) {
-    panic("the largest swings always give the greatest total")
+  rises = swings.find_rises(heights, limit)
+  moves = rises.map(rise => Move { start: @points[rise.start], end: @points[rise.end] })
+  proof {
+    prove spans_of(moves) == rises
+    top_spans_are_top_moves(@points, direction, limit, heights, moves)
+    top_score_is_best(@points, direction, limit, moves)
+    top_moves_all_gain(@points, direction, limit, moves)
   }
 
   moves

@@ -12,13 +12,10 @@ pub data Span { start: Size, end: Size }
 
 type Swing { span: Span, size: u64 }
 
-// The chosen rises, in order, and what one more would have added to their total.
-pub data Choice { rises: List<Span>, next_gain: u64 }
-
-// Chooses at most `limit` rises. It takes O(n log n) time, whatever the limit is.
-pub fn find_rises(heights: [Int], limit: Size) -> Choice {
-  claim result.rises.size <= limit and are_separate(result.rises, heights.size)
-  claim is_top_score(heights, limit, score(heights, result.rises))
+// Chooses at most `limit` rises, in order. It takes O(n log n) time, whatever the limit is.
+pub fn find_rises(heights: [Int], limit: Size) -> List<Span> {
+  claim result.size <= limit and are_separate(result, heights.size)
+  claim is_top_score(heights, limit, score(heights, result))
 
   swings = ranked_swings(heights)
   var is_turn = List.filled(heights.size, false)
@@ -31,7 +28,7 @@ pub fn find_rises(heights: [Int], limit: Size) -> Choice {
   }
 
   proof first_swings_score_most(heights, swings, limit, is_turn)
-  Choice { rises: pair_up(is_turn), next_gain: swings.get(limit)?.size else 0 }
+  pair_up(is_turn)
 }
 
 // In order, the ends of the chosen swings are by turns a rise's start and its end.

@@ -26,12 +26,13 @@ fn check(values: [Int]) {
   // With no limit, the best rises take in every step up.
   var climbed = 0
   for at in 1..size { climbed += max(values[at] - values[at - 1], 0) }
-  if series.best_rises(size).sum(rise => Int(rise.amount())) != climbed {
-    panic("a step was missed")
-  }
+  rises = series.best_rises(size)
+  if rises.sum(rise => Int(rise.amount())) != climbed { panic("a step was missed") }
 
-  // The package panics if it can't confirm a total.
-  _ = series.best_rises(size / 10)
+  // A limit is used in full, unless there are fewer rises than that.
+  if series.best_rises(size / 10).size != min(size / 10, rises.size) {
+    panic("a rise was left out")
+  }
 
   // The deepest episode and the one worst fall are found in different ways, and have to agree.
   depth = falls.deepest_first(series.episodes()).first().map(episode => episode.depth())
