@@ -27,8 +27,9 @@ pub fn Series.best_rises(self, limit: Size) -> List<Move> {
   claim never panics
   claim terminates
   claim result.size <= limit and are_separate(@points, result)
-  claim every move in result { gain(move, :up) > 0 }
+  claim every move in result { gain(move, :up) > 0 and has_no_flat_end(@points, move) }
   claim is_best(@points, :up, limit, result)
+  claim wins_ties(@points, :up, limit, result)
 
   @best_moves(:up, limit)
 }
@@ -39,8 +40,9 @@ pub fn Series.best_falls(self, limit: Size) -> List<Move> {
   claim never panics
   claim terminates
   claim result.size <= limit and are_separate(@points, result)
-  claim every move in result { gain(move, :down) > 0 }
+  claim every move in result { gain(move, :down) > 0 and has_no_flat_end(@points, move) }
   claim is_best(@points, :down, limit, result)
+  claim wins_ties(@points, :down, limit, result)
 
   @best_moves(:down, limit)
 }
@@ -58,8 +60,9 @@ fn Direction.height(self, value: Int) -> Int {
 
 fn Series.best_moves(self, direction: Direction, limit: Size) -> List<Move> {
   claim result.size <= limit and are_separate(@points, result)
-  claim every move in result { gain(move, direction) > 0 }
+  claim every move in result { gain(move, direction) > 0 and has_no_flat_end(@points, move) }
   claim is_best(@points, direction, limit, result)
+  claim wins_ties(@points, direction, limit, result)
 
   heights = @points.map(point => direction.height(point.value))
   rises = swings.find_rises(heights, limit)
@@ -68,7 +71,11 @@ fn Series.best_moves(self, direction: Direction, limit: Size) -> List<Move> {
     prove spans_of(moves) == rises
     top_spans_are_top_moves(@points, direction, limit, heights, moves)
     top_score_is_best(@points, direction, limit, moves)
+    top_score_wins_ties(@points, direction, limit, moves)
     top_moves_all_gain(@points, direction, limit, moves)
+    prove every at, move in moves { has_no_flat_end(@points, move) } by {
+      top_move_is_trim(@points, direction, limit, moves, at)
+    }
   }
 
   moves
@@ -105,4 +112,39 @@ pub spec fn is_best(points: [Point], direction: Direction, limit: Size, moves: [
       total_gain(rival, direction) <= total_gain(moves, direction)
     }
   }
+}
+
+// These moves are preferred to any other choice with the same total.
+pub spec fn wins_ties(points: [Point], direction: Direction, limit: Size, moves: [Move]) -> Bool {
+  every rival: List<Move> {
+    if rival.size <= limit
+        and are_separate(points, rival)
+        and total_gain(rival, direction) == total_gain(moves, direction) {
+      is_preferred(moves, rival)
+    }
+  }
+}
+
+// There are fewer moves. Or there are as many and none ends later, and if they all end at the same
+// items, none starts earlier.
+pub spec fn is_preferred(moves: [Move], rival: [Move]) -> Bool {
+  moves.size < rival.size
+    or (end_no_later(moves, rival)
+      and if end_no_later(rival, moves) { start_no_earlier(moves, rival) })
+}
+
+pub spec fn end_no_later(moves: [Move], others: [Move]) -> Bool {
+  moves.size == others.size and every at, move in moves { move.end.index <= others[at].end.index }
+}
+
+pub spec fn start_no_earlier(moves: [Move], others: [Move]) -> Bool {
+  moves.size == others.size
+    and every at, move in moves { move.start.index >= others[at].start.index }
+}
+
+// The value changes in the move's first step, and in its last.
+pub spec fn has_no_flat_end(points: [Point], move: Move) -> Bool {
+  move.start.index < move.end.index < points.size
+    and points[move.start.index + 1].value != move.start.value
+    and points[move.end.index - 1].value != move.end.value
 }

@@ -1,4 +1,4 @@
-// The choice with the top score has the greatest total, and is the preferred one of those that tie.
+// The choice with the top score has the greatest total, and each of its moves gains something.
 
 part of falls
 
