@@ -68,7 +68,6 @@ fn Series.best_moves(self, direction: Direction, limit: Size) -> List<Move> {
   rises = swings.find_rises(heights, limit)
   moves = rises.map(rise => Move { start: @points[rise.start], end: @points[rise.end] })
   proof {
-    prove spans_of(moves) == rises
     top_spans_are_top_moves(@points, direction, limit, heights, moves)
     top_score_is_best(@points, direction, limit, moves)
     top_score_wins_ties(@points, direction, limit, moves)

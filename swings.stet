@@ -4,6 +4,8 @@
 // smaller rises inside it. Choosing a rise adds its size to the total, and so does choosing a dip,
 // which cuts the rise around it in two. Either way there's one more rise. No swing is larger than
 // the one around it, so the best choice is just the largest swings.
+//
+// The parts below prove that, and are best read in the order that they're listed.
 
 part proofs/scores, proofs/layout, proofs/nesting, proofs/ceiling, proofs/steps, proofs/choice
 
@@ -21,7 +23,6 @@ pub fn find_rises(heights: [Int], limit: Size) -> List<Span> {
   var is_turn = List.filled(heights.size, false)
   for at, swing in swings.first_items(limit) {
     invariant is_turn.size == heights.size and is_turn.count_of(true) <= 2 * at
-    invariant are_turns(is_turn, swings[..at])
 
     is_turn[swing.span.start] = true
     is_turn[swing.span.end] = true

@@ -54,8 +54,6 @@ proof fn no_choice_makes_more(heights: [Int], fee: Fee, rises: [Span], count: In
     no_choice_makes_more(heights, fee, rises[..rises.size - 1], last.start)
     earnings_only_grow(heights, fee, last.start + 1, last.end)
     earnings_only_grow(heights, fee, last.end + 1, count)
-  } else {
-    earnings_only_grow(heights, fee, 0, count)
   }
 }
 

@@ -95,9 +95,10 @@ proof fn first_swings_score_most(heights: [Int], swings: [Swing], limit: Size, i
   claim not whole.is_rising and is_top_score(heights, limit, whole.score)
 
   fee = Fee { amount: if limit < swings.size { swings[limit].worth(heights) } else { 0 } }
-  prove every i, swing in swings { (swing.worth(heights) > fee.amount) == (i < limit) }
   tally_is_worth(heights, swings, fee, is_turn, heights.size)
   worth_in_all(heights, swings, fee, limit)
+
+  // A rival makes no more than the surplus after its fees, and it pays at most `limit` of them.
   prove whole.score == surplus(heights, swings, fee) + fee.amount * limit
   prove every rival: List<Span> {
     if rival.size <= limit and are_separate(rival, heights.size) {

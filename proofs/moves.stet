@@ -56,7 +56,6 @@ proof fn top_spans_are_top_moves(
       score(rival, direction) <= score(moves, direction)
     }
   } by {
-    scores_agree(points, direction, heights, rival)
     prove swings.are_separate(spans_of(rival), heights.size)
   }
 }
@@ -97,7 +96,5 @@ proof fn top_moves_all_gain(points: [Point], direction: Direction, limit: Size, 
   require scores_most(points, direction, limit, moves)
   claim every at in 0..moves.size { gain(moves[at], direction) > 0 } by {
     prove are_separate(points, moves.without(at))
-    prove score(moves.without(at), direction)
-      == score(moves, direction) - move_score(moves[at], direction)
   }
 }

@@ -31,6 +31,18 @@ proof fn finish_last(heights: [Int], swings: [Swing], growing: [Span], now: Int)
   require last >= 0, climb(heights, growing[last].start, now) <= 0
 
   claim is_sound(heights, with_swing(heights, swings, growing[last]), growing[..last], now)
+
+  // The rise is now inside a dip that's worth more. This step also keeps the proof quick.
+  after = with_swing(heights, swings, growing[last])
+  prove every fee: Fee {
+    every at in 0..=heights.size {
+      has_room(heights, growing[..last], now, fee, at, under_way(heights, after, fee, at))
+    }
+  } by {
+    unfold has_room(heights, growing, now, fee, at, under_way(heights, swings, fee, at)) 2
+    unfold has_room(heights, growing[..last], now, fee, at, under_way(heights, after, fee, at))
+    cases at > growing[last].end, at > growing[last].start
+  }
 }
 
 proof fn step_up(heights: [Int], swings: [Swing], growing: [Span], step: Span) {
@@ -51,6 +63,20 @@ proof fn extend_last(heights: [Int], swings: [Swing], growing: [Span], next: Spa
   spec dip = Span { start: growing[last].end, end: next.start }
   spec joined = Span { start: growing[last].start, end: next.end }
   claim is_sound(heights, with_swing(heights, swings, dip), growing[..last] + [joined], next.end)
+
+  // The dip is now inside a rise that's worth more. This step also keeps the proof quick.
+  after = with_swing(heights, swings, dip)
+  grown = growing[..last] + [joined]
+  prove every fee: Fee {
+    every at in 0..=heights.size {
+      has_room(heights, grown, next.end, fee, at, under_way(heights, after, fee, at))
+    }
+  } by {
+    count = under_way(heights, swings, fee, at)
+    unfold has_room(heights, growing + [next], next.end, fee, at, count) 2
+    unfold has_room(heights, grown, next.end, fee, at, under_way(heights, after, fee, at))
+    cases at > dip.end, at > dip.start
+  }
 }
 
 proof fn at_last(heights: [Int], swings: [Swing], growing: [Span]) {
