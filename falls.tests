@@ -31,6 +31,11 @@ test "functions that keep state are called once for each item, in order" {
   expect series.points.map(point => (point.time, point.value)) == [(1, 5), (2, 3), (3, 7)]
 }
 
+test "a refusal says which item is out of order" {
+  expect Series.of([1, 3, 3, 2, 0], time => time, _ => 0) fails problem
+    and "{problem}" == "the item at index 3 is earlier than the one before it"
+}
+
 test "the first item that goes back in time is refused" (times: List<Int>) {
   for at in 1..times.size {
     if times[at] < times[at - 1] {
