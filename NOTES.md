@@ -15,7 +15,7 @@
 1. Episodes never overlap, and no fall below the high is missed.
 2. An episode's bottom is its lowest item.
 3. An episode is marked open exactly when it hasn't recovered.
-4. A ranking has every episode once, with the deepest or longest first.
+4. A ranking has every episode once, with the deepest or longest first. Ties keep their given order.
 5. Each chosen rise or fall starts before it ends, none overlap, and there are no more than I asked for.
 6. No other choice of that many rises, or falls, has a greater total.
 7. Items that are out of order are refused, and any others get an exact answer.
