@@ -14,6 +14,13 @@ test "a higher limit cuts a rise at its dips, and stops when there's no more to 
   expect series.best_rises(1 << 56) == series.best_rises(3)
 }
 
+test "the largest Int is as good as no limit" {
+  series = daily([1, 6, 3, 9, 2, 4])
+  limit = each((1 << 56) + 1, Int.max_value())
+  expect outline(series.best_rises(limit)) == [(0, 1), (2, 3), (4, 5)]
+  expect outline(series.best_falls(limit)) == [(1, 2), (3, 4)]
+}
+
 test "a fall has a positive amount, and a length in time" {
   fall = timed([(2, 5), (3, 9), (5, 4), (8, 6), (13, -1)]).best_falls(1)[0]
   expect outline([fall]) == [(1, 4)] and fall.amount() == 10 and fall.length() == 10
