@@ -14,3 +14,19 @@ pub fn read_any_items(items: [Item]) -> Series {
     value: item => item.value else fail Unreadable {},
   )
 }
+
+// A limit, a span and a count have no upper bound. The calls' own claims can't say so, since they
+// only cover the numbers that their types let in.
+pub fn pass_any_number(series: Series, number: Int) {
+  claim never panics
+
+  if number >= 0 {
+    _ = series.best_rises(number)
+    _ = series.best_falls(number)
+  }
+
+  if number >= 1 {
+    _ = series.episodes(:within(number))
+    _ = series.episodes(:last(number))
+  }
+}
