@@ -24,5 +24,6 @@
 
 ## Other rules
 - An empty series is allowed, and has no episodes or moves.
-- A recent high's span or count is at least 1, and a limit on moves is at least 0. Their types say so.
+- A recent high's span or count is at least 1, and a limit on moves is at least 0. None of them has
+  an upper bound.
 - A chosen move has no flat stretch at either end.

@@ -35,7 +35,7 @@ demo/main.stet is a longer program, with dates and decimals.
 | `series.episodes(:within(span))` | The same, below the high of the items that are at most `span` older than each item. |
 | `series.episodes(:last(count))` | The same, below the high of the `count` items before each item. |
 | `falls.deepest_first(episodes)`, `falls.longest_first(episodes)` | Ranks episodes. Ties keep their order. For the top three, add `.first_items(3)`. |
-| `series.best_rises(limit)`, `series.best_falls(limit)` | Returns at most `limit` separate moves with the greatest total, in order. |
+| `series.best_rises(limit)`, `series.best_falls(limit)` | Returns at most `limit` separate moves with the greatest total, in order. For no limit, pass `Int.max_value()`. |
 
 - A **Point** has a `time`, a `value`, and the `index` of your item.
 - An **Episode** has the Points `peak`, `bottom` and `end`, and `is_open`. Its methods are `recovery()`, `regained_peak()`, `depth()`, `length()`, `time_to_bottom()` and `time_to_recover()`. An open episode ends at the last item, and its length is the time so far.
@@ -66,7 +66,7 @@ For every series, against either kind of high:
 - A ranking has the same episodes that it was given, with the deepest or longest first. Ties stay in the order that they were given in, so you can rank by length and then by depth.
 - Each chosen rise or fall starts before it ends, goes the right way and has no flat stretch at either end. No two overlap or share an item, and there are at most `limit`.
 - No other choice of up to `limit` separate moves has a greater total. Of those with the same total, the one returned has the fewest moves, then the earliest ends, and then the latest starts.
-- Finding episodes, ranking them and choosing moves always return, and never panic.
+- Finding episodes, ranking them and choosing moves always return, and never panic, however large the limit, span or count.
 
 For `Series.of`:
 - The series has a point for each of your items, with its index, time and value.
@@ -76,4 +76,4 @@ For `Series.of`:
 
 **Only tested:** that `Series.of` passes your own failure on and works with functions that keep state, the wording of `OutOfOrder`, and speed. The tests also compare episodes, totals and ties among moves with slow, plain versions, on every series of up to six items with four levels, and on longer random ones.
 
-**Checked at run time:** only that a limit, span or count that you pass is in its type's range, where your compiler can't prove it.
+**Checked at run time:** only that a limit is at least 0, and a span or a count at least 1, where your compiler can't prove it.

@@ -4,6 +4,9 @@ part of falls
 
 import ./swings
 
+// The most moves to return: any Int that's at least 0.
+pub type Limit = swings.Limit
+
 // A rise or a fall, from one item to a later one. It may go the other way for a while in between.
 pub data Move { start: Point, end: Point }
 
@@ -23,7 +26,7 @@ pub fn Move.length(self) -> i128 {
 
 // Returns at most `limit` separate rises with the greatest total gain, in order of time. There are
 // fewer only if another would add nothing.
-pub fn Series.best_rises(self, limit: Size) -> List<Move> {
+pub fn Series.best_rises(self, limit: Limit) -> List<Move> {
   claim never panics
   claim terminates
   claim result.size <= limit and are_separate(@points, result)
@@ -36,7 +39,7 @@ pub fn Series.best_rises(self, limit: Size) -> List<Move> {
 
 // Returns at most `limit` separate falls with the greatest total loss, in order of time. There are
 // fewer only if another would add nothing.
-pub fn Series.best_falls(self, limit: Size) -> List<Move> {
+pub fn Series.best_falls(self, limit: Limit) -> List<Move> {
   claim never panics
   claim terminates
   claim result.size <= limit and are_separate(@points, result)
@@ -58,7 +61,7 @@ fn Direction.height(self, value: Int) -> Int {
   }
 }
 
-fn Series.best_moves(self, direction: Direction, limit: Size) -> List<Move> {
+fn Series.best_moves(self, direction: Direction, limit: Limit) -> List<Move> {
   claim result.size <= limit and are_separate(@points, result)
   claim every move in result { gain(move, direction) > 0 and has_no_flat_end(@points, move) }
   claim is_best(@points, direction, limit, result)
@@ -105,7 +108,7 @@ pub spec fn total_gain(moves: [Move], direction: Direction) -> Int {
 }
 
 // No choice of up to `limit` separate moves has a greater total than these.
-pub spec fn is_best(points: [Point], direction: Direction, limit: Size, moves: [Move]) -> Bool {
+pub spec fn is_best(points: [Point], direction: Direction, limit: Limit, moves: [Move]) -> Bool {
   every rival: List<Move> {
     if rival.size <= limit and are_separate(points, rival) {
       total_gain(rival, direction) <= total_gain(moves, direction)
@@ -114,7 +117,7 @@ pub spec fn is_best(points: [Point], direction: Direction, limit: Size, moves: [
 }
 
 // These moves are preferred to any other choice with the same total.
-pub spec fn wins_ties(points: [Point], direction: Direction, limit: Size, moves: [Move]) -> Bool {
+pub spec fn wins_ties(points: [Point], direction: Direction, limit: Limit, moves: [Move]) -> Bool {
   every rival: List<Move> {
     if rival.size <= limit
         and are_separate(points, rival)

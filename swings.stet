@@ -9,13 +9,15 @@
 
 part proofs/scores, proofs/layout, proofs/nesting, proofs/ceiling, proofs/steps, proofs/choice
 
+pub type Limit = Int where it >= 0
+
 // Two positions in the heights.
 pub data Span { start: Size, end: Size }
 
 type Swing { span: Span, size: u64 }
 
 // Chooses at most `limit` rises, in order. It takes O(n log n) time, whatever the limit is.
-pub fn find_rises(heights: [Int], limit: Size) -> List<Span> {
+pub fn find_rises(heights: [Int], limit: Limit) -> List<Span> {
   claim result.size <= limit and are_separate(result, heights.size)
   claim is_top_score(heights, limit, score(heights, result))
 

@@ -86,7 +86,7 @@ proof fn worth_in_all(heights: [Int], swings: [Swing], fee: Fee, count: Int) {
   if swings.size > 0 { worth_in_all(heights, swings[..swings.size - 1], fee, count) }
 }
 
-proof fn first_swings_score_most(heights: [Int], swings: [Swing], limit: Size, is_turn: [Bool]) {
+proof fn first_swings_score_most(heights: [Int], swings: [Swing], limit: Limit, is_turn: [Bool]) {
   require are_swings(heights, swings), are_ranked(heights, swings)
   require take_turns(heights, swings), are_ceiling(heights, swings)
   require is_turn.size == heights.size, are_turns(is_turn, swings.first_items(limit))

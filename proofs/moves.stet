@@ -10,7 +10,7 @@ spec fn score(moves: [Move], direction: Direction) -> Int {
   moves.sum(move => move_score(move, direction))
 }
 
-spec fn scores_most(points: [Point], direction: Direction, limit: Size, moves: [Move]) -> Bool {
+spec fn scores_most(points: [Point], direction: Direction, limit: Limit, moves: [Move]) -> Bool {
   moves.size <= min(limit, 1 << 48) and are_separate(points, moves) and every rival: List<Move> {
     if rival.size <= limit and are_separate(points, rival) {
       score(rival, direction) <= score(moves, direction)
@@ -40,7 +40,7 @@ proof fn scores_agree(points: [Point], direction: Direction, heights: [Int], mov
 proof fn top_spans_are_top_moves(
   points: [Point],
   direction: Direction,
-  limit: Size,
+  limit: Limit,
   heights: [Int],
   moves: [Move],
 ) {
@@ -77,7 +77,7 @@ proof fn score_in_parts(moves: [Move], direction: Direction) {
   if moves.size > 0 { score_in_parts(moves[..moves.size - 1], direction) }
 }
 
-proof fn top_score_is_best(points: [Point], direction: Direction, limit: Size, moves: [Move]) {
+proof fn top_score_is_best(points: [Point], direction: Direction, limit: Limit, moves: [Move]) {
   require scores_most(points, direction, limit, moves)
   claim is_best(points, direction, limit, moves)
 
@@ -92,7 +92,7 @@ proof fn top_score_is_best(points: [Point], direction: Direction, limit: Size, m
 }
 
 // Leaving out a move that gains nothing would raise the score.
-proof fn top_moves_all_gain(points: [Point], direction: Direction, limit: Size, moves: [Move]) {
+proof fn top_moves_all_gain(points: [Point], direction: Direction, limit: Limit, moves: [Move]) {
   require scores_most(points, direction, limit, moves)
   claim every at in 0..moves.size { gain(moves[at], direction) > 0 } by {
     prove are_separate(points, moves.without(at))

@@ -69,7 +69,7 @@ proof fn sums_after_trading(a: [Move], b: [Move], direction: Direction) {
 proof fn top_score_wins_tie(
   points: [Point],
   direction: Direction,
-  limit: Size,
+  limit: Limit,
   moves: [Move],
   rival: [Move],
 ) {
@@ -90,7 +90,7 @@ proof fn top_score_wins_tie(
   }
 }
 
-proof fn top_score_wins_ties(points: [Point], direction: Direction, limit: Size, moves: [Move]) {
+proof fn top_score_wins_ties(points: [Point], direction: Direction, limit: Limit, moves: [Move]) {
   require scores_most(points, direction, limit, moves)
   claim wins_ties(points, direction, limit, moves)
 
@@ -109,7 +109,7 @@ proof fn top_score_wins_ties(points: [Point], direction: Direction, limit: Size,
 proof fn top_move_is_trim(
   points: [Point],
   direction: Direction,
-  limit: Size,
+  limit: Limit,
   moves: [Move],
   at: Int,
 ) {
