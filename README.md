@@ -50,7 +50,7 @@ Times and values are Ints, in any unit, so that ties and totals are exact. Depth
 
 | You have | Pass |
 |-|-|
-| A Moment | `item.at.ms()` |
+| A Moment | `item.at.micros()`. A span is then in the same unit, as in `:within(24h.micros())`. |
 | A Date | `time.days_between(first_day, item.date)` |
 | A Decimal | `item.price.units` |
 | A float | `(item.score * 1000.0).round().to_int() else fail BadScore {}`, for three places. `Series.of` passes your failure on. |
