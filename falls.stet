@@ -41,10 +41,9 @@ pub fn Series.of<T, E>(
     }
   }
 
-  // Items that can be read are only refused if one goes back in time, and the first such is named.
-  claim if fails and every item in items { time(item) succeeds and value(item) succeeds } {
-    fails OutOfOrder { index }
-      and 0 < index < items.size
+  // The items are only refused if one goes back in time, and the first such is named.
+  claim if fails OutOfOrder { index } {
+    0 < index < items.size
       and time(items[index]) < time(items[index - 1])
       and every at in 1..index { time(items[at - 1]) <= time(items[at]) }
   }

@@ -15,6 +15,20 @@ test "the caller's own failure is passed on" {
   expect read_levels([Reading { day: 3, level: "dry" }]) fails Unreadable {}
 }
 
+data BadDay { text: Text }
+
+fn read_days(days: [Str]) -> Series {
+  Series.of(days, time: text => text.to_int() else fail BadDay { text }, value: _ => 0)
+}
+
+test "the first item that's wrong decides the failure" {
+  expect read_days(["2", "soon", "1", "late"]) fails BadDay { text: "soon" }
+  expect read_days(["2", "1", "soon"]) fails OutOfOrder { index: 1 }
+
+  readings = [Reading { day: 3, level: "70" }, Reading { day: 4, level: "dry" }]
+  expect read_levels(readings) fails Unreadable {}
+}
+
 test "functions that keep state are called once for each item, in order" {
   var day = 0, balance = 0
   series = Series.of(

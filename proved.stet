@@ -3,16 +3,36 @@
 import ./falls { Series }
 
 pub data Item { time: Int?, value: Int? }
-pub data Unreadable {}
+pub data Unreadable { item: Item }
 
 // `Series.of` is only proved for the functions that this package passes it. These two can give any
 // time and any value, or fail, at any item, so they stand in for a caller's own.
 pub fn read_any_items(items: [Item]) -> Series {
+  claim succeeds == are_accepted(items, items.size)
+
+  // The first failure is passed on as it is, unless an earlier item was out of order.
+  claim every at, item in items {
+    if are_accepted(items, at) and not is_readable(item) { fails Unreadable { item } }
+  }
+
   Series.of(
     items,
-    time: item => item.time else fail Unreadable {},
-    value: item => item.value else fail Unreadable {},
+    time: item => item.time else fail Unreadable { item },
+    value: item => item.value else fail Unreadable { item },
   )
+}
+
+spec fn is_readable(item: Item) -> Bool { item.time is not none and item.value is not none }
+
+// The first `count` items can be read, and are in order.
+spec fn are_accepted(items: [Item], count: Int) -> Bool {
+  count <= items.size and every at in 0..count {
+    is_readable(items[at]) and (at == 0 or not goes_back(items[at - 1], items[at]))
+  }
+}
+
+spec fn goes_back(item: Item, next: Item) -> Bool {
+  item.time is some(time) and next.time is some(next_time) and next_time < time
 }
 
 // A limit, a span and a count have no upper bound. The calls' own claims can't say so, since they
