@@ -73,8 +73,8 @@ For `Series.of`:
 - If your two functions can read every item, the items are refused exactly when one goes back in time, and `OutOfOrder` names the first that does.
 - If one of them fails, you get its failure for the first item that can't be read, unless an earlier item is out of order.
 
-**Where the proofs stop.** Stet proves a generic function only for the functions that it's passed. So `Series.of` is proved for a pair, in proved.stet, that can give any time and value, or fail, at any item. The proofs don't cover a panic or an endless loop in your own functions, or running out of memory. They rely on the claims of Stet's standard library, such as those of its sort.
+**Where the proofs stop.** Stet proves a generic function only for the functions that it's passed. So `Series.of` is proved for two pairs, in proved.stet, that can give any time and value, or fail, at any item. One pair reads them from the item, and the other keeps state, as a running total does. The proofs don't cover a panic or an endless loop in your own functions, or running out of memory. They rely on the claims of Stet's standard library, such as those of its sort.
 
-**Only tested:** that `Series.of` works with functions that keep state, the wording of `OutOfOrder`, and speed. The tests also compare episodes, totals and ties among moves with slow, plain versions, on every series of up to six items with four levels, and on longer random ones.
+**Only tested:** the wording of `OutOfOrder`, and speed. The tests also compare episodes, totals and ties among moves with slow, plain versions, on every series of up to six items with four levels, and on longer random ones.
 
 **Checked at run time:** only that a limit is at least 0, and a span or a count at least 1, where your compiler can't prove it.

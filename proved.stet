@@ -22,6 +22,30 @@ pub fn read_any_items(items: [Item]) -> Series {
   )
 }
 
+// These two keep state. Each call gives the next answer, as a counter or a running total does, so a
+// call too many or too few would show in the series.
+pub fn read_with_state(items: [Item]) -> Series {
+  claim succeeds == are_accepted(items, items.size)
+  claim if succeeds {
+    result.points.size == items.size and every at, point in result.points {
+      items[at].time == point.time and items[at].value == point.value
+    }
+  }
+
+  var times_read = 0, values_read = 0
+  Series.of(
+    items,
+    time: item => {
+      times_read += 1
+      items[times_read - 1].time else fail Unreadable { item }
+    },
+    value: item => {
+      values_read += 1
+      items[values_read - 1].value else fail Unreadable { item }
+    },
+  )
+}
+
 spec fn is_readable(item: Item) -> Bool { item.time is not none and item.value is not none }
 
 // The first `count` items can be read, and are in order.
