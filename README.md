@@ -62,7 +62,7 @@ For every series, against either kind of high:
 - Episodes are in order and never overlap, though one's recovery may be the next one's peak. Every item that's below the high is in one.
 - An episode's peak is the last item at the high before a fall. Its bottom is its lowest item, and the first if there's a tie.
 - An episode ends at its first recovery, and is marked open exactly when it has none. It never goes on once the series is back at its peak.
-- Each method of Episode and Move gives the exact answer for its points. An episode's depth is above zero, and none of its durations is negative. `regained_peak()` is true exactly when one of the episode's items after the peak is at least as high.
+- Each method of Episode and Move gives the exact answer for its points, and never panics. An episode's depth is above zero, and none of its durations is negative. `regained_peak()` is true exactly when one of the episode's items after the peak is at least as high.
 - A ranking has the same episodes that it was given, with the deepest or longest first. Ties stay in the order that they were given in, so you can rank by length and then by depth.
 - Each chosen rise or fall starts before it ends, goes the right way and has no flat stretch at either end. No two overlap or share an item, and there are at most `limit`.
 - No other choice of up to `limit` separate moves has a greater total. Of those with the same total, the one returned has the fewest moves, then the earliest ends, and then the latest starts.
@@ -72,6 +72,7 @@ For `Series.of`:
 - The series has a point for each of your items, with its index, time and value.
 - If your two functions can read every item, the items are refused exactly when one goes back in time, and `OutOfOrder` names the first that does.
 - If one of them fails, you get its failure for the first item that can't be read, unless an earlier item is out of order.
+- It always ends, and never panics.
 
 **Where the proofs stop.** Stet proves a generic function only for the functions that it's passed. So `Series.of` is proved for two pairs, in proved.stet, that can give any time and value, or fail, at any item. One pair reads them from the item, and the other keeps state, as a running total does. The proofs don't cover a panic or an endless loop in your own functions, or running out of memory. They rely on the claims of Stet's standard library, such as those of its sort.
 

@@ -12,6 +12,7 @@ pub data Episode {
 
 // The item at which the episode recovered, or none if it's still open.
 pub fn Episode.recovery(self) -> Point? {
+  claim never panics
   claim (result is none) == @is_open and if result is some(point) { point == @end }
 
   if @is_open { none } else { @end }
@@ -20,6 +21,7 @@ pub fn Episode.recovery(self) -> Point? {
 // Whether the series got all the way back to the peak. Against a recent high, an episode can
 // recover without that, once the peak is too old to count.
 pub fn Episode.regained_peak(self) -> Bool {
+  claim never panics
   claim result == not (@end.value < @peak.value)
 
   @end.value >= @peak.value
@@ -28,6 +30,7 @@ pub fn Episode.regained_peak(self) -> Bool {
 // How far the bottom is below the peak. It's an i128 because the gap between two Ints may not fit
 // in an Int.
 pub fn Episode.depth(self) -> i128 {
+  claim never panics
   claim @bottom.value + result == @peak.value
 
   i128(@peak.value) - @bottom.value
@@ -35,6 +38,7 @@ pub fn Episode.depth(self) -> i128 {
 
 // The time from the peak to the recovery, or to the last item if the episode is open.
 pub fn Episode.length(self) -> i128 {
+  claim never panics
   claim @peak.time + result == @end.time
 
   i128(@end.time) - @peak.time
@@ -42,6 +46,7 @@ pub fn Episode.length(self) -> i128 {
 
 // The time from the peak to the bottom.
 pub fn Episode.time_to_bottom(self) -> i128 {
+  claim never panics
   claim @peak.time + result == @bottom.time
 
   i128(@bottom.time) - @peak.time
@@ -49,6 +54,7 @@ pub fn Episode.time_to_bottom(self) -> i128 {
 
 // The time from the bottom to the recovery, or none if the episode is open.
 pub fn Episode.time_to_recover(self) -> i128? {
+  claim never panics
   claim (result is none) == @is_open
     and if result is some(time) { @bottom.time + time == @end.time }
 

@@ -12,6 +12,7 @@ pub data Move { start: Point, end: Point }
 
 // How far it rose or fell, which is never negative.
 pub fn Move.amount(self) -> i128 {
+  claim never panics
   claim result == max(gain(self, :up), gain(self, :down))
 
   (i128(@end.value) - @start.value).abs()
@@ -19,6 +20,7 @@ pub fn Move.amount(self) -> i128 {
 
 // The time from its start to its end.
 pub fn Move.length(self) -> i128 {
+  claim never panics
   claim @start.time + result == @end.time
 
   i128(@end.time) - @start.time

@@ -8,6 +8,7 @@ pub data Unreadable { item: Item }
 // `Series.of` is only proved for the functions that this package passes it. These two can give any
 // time and any value, or fail, at any item, so they stand in for a caller's own.
 pub fn read_any_items(items: [Item]) -> Series {
+  claim never panics
   claim succeeds == are_accepted(items, items.size)
 
   // The first failure is passed on as it is, unless an earlier item was out of order.
@@ -25,6 +26,7 @@ pub fn read_any_items(items: [Item]) -> Series {
 // These two keep state. Each call gives the next answer, as a counter or a running total does, so a
 // call too many or too few would show in the series.
 pub fn read_with_state(items: [Item]) -> Series {
+  claim never panics
   claim succeeds == are_accepted(items, items.size)
   claim if succeeds {
     result.points.size == items.size and every at, point in result.points {

@@ -44,6 +44,8 @@ test "the widest gaps in value and time are exact" {
   high = Int.max_value()
   episode = timed([(low, high), (high, low)]).episodes()[0]
   expect episode.depth() == u64.max_value() and episode.length() == u64.max_value()
+  expect episode.time_to_bottom() == u64.max_value()
+  expect timed([(low, 1), (low, 0), (high, 1)]).episodes()[0].time_to_recover() == episode.length()
 }
 
 test "an episode recovers below its peak once the peak is no longer recent" {

@@ -49,6 +49,7 @@ test "the widest moves are exact" {
   widest = i128(u64.max_value())
   expect series.best_rises(2).map(move => move.amount()) == [widest, widest]
   expect series.best_falls(2).map(move => move.amount()) == [widest]
+  expect timed([(Int.min_value(), 0), (Int.max_value(), 1)]).best_rises(1)[0].length() == widest
 }
 
 // A slow version, which tries every start and end for each number of moves. The sign is 1 for
