@@ -65,6 +65,7 @@ pub fn Episode.time_to_recover(self) -> i128? {
 pub fn Series.episodes(self, high: High = :all_time) -> List<Episode> {
   claim never panics
   claim terminates
+  claim cost.steps() <= 4 * @points.size
   claim every episode in result { is_episode(@points, high, episode) }
 
   // An episode never goes on after the series is back at its peak. Against the all-time high, it
@@ -111,6 +112,8 @@ pub fn Series.episodes(self, high: High = :all_time) -> List<Episode> {
       is_at_high(@points, high, i) or is_covered(episodes, i)
     }
 
+    invariant done <= @points.size and cost.steps() <= 2 * @points.size + at - 1 + done
+
     if at <= done { continue }
     if at_high[at] {
       done = at
@@ -132,6 +135,7 @@ fn Series.episode_from(self, start: Size, at_high: [Bool], high: ProofOnly<High>
   claim result.end.index > start
   claim result.peak.index == start and is_episode(@points, high, result)
   claim stays_below_peak(@points, result)
+  claim cost.steps() <= result.end.index - start
 
   peak = @points[start]
   var bottom = @points[start + 1]
