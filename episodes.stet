@@ -160,6 +160,7 @@ fn Series.episode_from(self, start: Size, at_high: [Bool], high: ProofOnly<High>
 // Ranks episodes by depth. Those that tie stay in the order that they were given in.
 pub fn deepest_first(episodes: [Episode]) -> List<Episode> {
   claim never panics
+  claim cost.steps() <= swings.sort_steps(episodes.size)
   claim is_permutation(result, episodes)
   claim every at in 1..result.size {
     result[at - 1].peak.value - result[at - 1].bottom.value
@@ -175,6 +176,7 @@ pub fn deepest_first(episodes: [Episode]) -> List<Episode> {
 // that they were given in.
 pub fn longest_first(episodes: [Episode]) -> List<Episode> {
   claim never panics
+  claim cost.steps() <= swings.sort_steps(episodes.size)
   claim is_permutation(result, episodes)
   claim every at in 1..result.size {
     result[at - 1].end.time - result[at - 1].peak.time >= result[at].end.time - result[at].peak.time

@@ -2,8 +2,6 @@
 
 part of falls
 
-import cost
-
 pub type Positive = Int where it >= 1
 
 // Which earlier items an item has to match to be at the high. The one just before it always counts,
