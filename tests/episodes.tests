@@ -69,9 +69,18 @@ test "a series that stays at its bottom never recovers" {
   expect outline(daily([9, 0, 0, 0, 0, 0]).episodes(:within(2))) == [(0, 1, none)]
 }
 
+test "a series that levels off above its bottom recovers once the high has sunk to it" {
+  expect outline(daily([100, 10, 90, 20, 20, 20]).episodes(:last(2))) == [(0, 1, 5)]
+}
+
+test "a long fall is measured from its peak, even once that's no longer recent" {
+  expect daily([100, 90, 80, 70, 60, 50]).episodes(:last(2)).map(it => it.depth()) == [50]
+}
+
 test "a span of time may be as long as any Int" {
   series = timed([(Int.min_value(), 9), (-2, 1), (-1, 2), (0, 3)])
   expect outline(series.episodes(:within(Int.max_value()))) == [(0, 1, 3)]
+  expect outline(series.episodes()) == [(0, 1, none)]  // The default reaches further still.
 }
 
 test "episodes rank by depth or by time, and the earlier one wins a tie" {
