@@ -46,6 +46,7 @@ fn Series.mark_highs(self, high: High) -> List<Bool> {
 
     var from: Size = at
     while from > 0 and @points[from - 1].value <= point.value {
+      // Each skip is paid for by the run that it removes.
       invariant from <= at and cost.steps() + runs[from] <= 2 * at + 1
       decreases from
 

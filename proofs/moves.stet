@@ -51,6 +51,8 @@ proof fn top_spans_are_top_moves(
   claim scores_most(points, direction, limit, moves)
 
   scores_agree(points, direction, heights, moves)
+
+  // Any rival moves are rival spans too.
   prove every rival: List<Move> {
     if rival.size <= limit and are_separate(points, rival) {
       score(rival, direction) <= score(moves, direction)

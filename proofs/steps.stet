@@ -40,8 +40,6 @@ proof fn finish_last(heights: [Int], swings: [Swing], growing: [Span], now: Int)
     }
   } by {
     unfold has_room(heights, growing, now, fee, at, under_way(heights, swings, fee, at)) 2
-    unfold has_room(heights, growing[..last], now, fee, at, under_way(heights, after, fee, at))
-    cases at > growing[last].end, at > growing[last].start
   }
 }
 
