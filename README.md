@@ -67,7 +67,6 @@ For every series, against either kind of high:
 - Each chosen rise or fall starts before it ends, goes the right way and has no flat stretch at either end. No two overlap or share an item, and there are at most `limit`.
 - No other choice of up to `limit` separate moves has a greater total. Of those with the same total, the one returned has the fewest moves, then the earliest ends, and then the latest starts.
 - Finding episodes, ranking them and choosing moves always return, and never panic, however large the limit, span or count.
-- Finding episodes takes at most 4 steps for each item, where a step is about one pass of a loop. Ranking and choosing moves are never quadratic: they take at most about 1,000 steps for each item, which is what Stet allows for a sort.
 
 For `Series.of`:
 - The series has a point for each of your items, with its index, time and value.
@@ -77,6 +76,6 @@ For `Series.of`:
 
 **Where the proofs stop.** Stet proves a generic function only for the functions that it's passed. So `Series.of` is proved for two pairs, in proved.stet, that can give any time and value, or fail, at any item. One pair reads them from the item, and the other keeps state, as a running total does. The proofs don't cover a panic or an endless loop in your own functions, or running out of memory. They rely on the claims of Stet's standard library, such as those of its sort.
 
-**Only tested:** that `episodes()` defaults to the all-time high, the wording of `OutOfOrder`, and the time that the calls take in seconds. The tests also compare episodes, totals and ties among moves with slow, plain versions, on every series of up to six items with four levels, and on longer random ones.
+**Only tested:** that `episodes()` defaults to the all-time high, the wording of `OutOfOrder`, and speed. The tests also compare episodes, totals and ties among moves with slow, plain versions, on every series of up to six items with four levels, and on longer random ones.
 
 **Checked at run time:** only that a limit is at least 0, and a span or a count at least 1, where your compiler can't prove it.

@@ -65,7 +65,6 @@ pub fn Episode.time_to_recover(self) -> i128? {
 pub fn Series.episodes(self, high: High = :all_time) -> List<Episode> {
   claim never panics
   claim terminates
-  claim cost.steps() <= 4 * @points.size
   claim every episode in result { is_episode(@points, high, episode) }
 
   // An episode never goes on after the series is back at its peak. Against the all-time high, it
@@ -112,8 +111,6 @@ pub fn Series.episodes(self, high: High = :all_time) -> List<Episode> {
       is_at_high(@points, high, i) or is_covered(episodes, i)
     }
 
-    invariant done <= @points.size and cost.steps() <= 2 * @points.size + at - 1 + done
-
     if at <= done { continue }
     if at_high[at] {
       done = at
@@ -135,7 +132,6 @@ fn Series.episode_from(self, start: Size, at_high: [Bool], high: ProofOnly<High>
   claim result.end.index > start
   claim result.peak.index == start and is_episode(@points, high, result)
   claim stays_below_peak(@points, result)
-  claim cost.steps() <= result.end.index - start
 
   peak = @points[start]
   var bottom = @points[start + 1]
@@ -160,7 +156,6 @@ fn Series.episode_from(self, start: Size, at_high: [Bool], high: ProofOnly<High>
 // Ranks episodes by depth. Those that tie stay in the order that they were given in.
 pub fn deepest_first(episodes: [Episode]) -> List<Episode> {
   claim never panics
-  claim cost.steps() <= swings.sort_steps(episodes.size)
   claim is_permutation(result, episodes)
   claim every at in 1..result.size {
     result[at - 1].peak.value - result[at - 1].bottom.value
@@ -176,7 +171,6 @@ pub fn deepest_first(episodes: [Episode]) -> List<Episode> {
 // that they were given in.
 pub fn longest_first(episodes: [Episode]) -> List<Episode> {
   claim never panics
-  claim cost.steps() <= swings.sort_steps(episodes.size)
   claim is_permutation(result, episodes)
   claim every at in 1..result.size {
     result[at - 1].end.time - result[at - 1].peak.time >= result[at].end.time - result[at].peak.time

@@ -8,8 +8,6 @@ must terminate
 
 part highs, episodes, moves, proofs/moves, proofs/ties
 
-import cost
-
 // One of the caller's items. `index` is its position in the list that was given to `Series.of`.
 pub data Point { index: Size, time: Int, value: Int }
 

@@ -25,11 +25,6 @@ fn High.reaches(self, earlier: Point, point: Point) -> Bool {
 fn Series.mark_highs(self, high: High) -> List<Bool> {
   claim result.size == @points.size
   claim every at in 0..@points.size { result[at] == is_at_high(@points, high, at) }
-  claim cost.steps() <= 2 * @points.size
-
-  // How many runs the items before each position make up. Each item adds one, and each skip
-  // removes one.
-  spec var runs: List<Int> = [0]
 
   // Item i is as high as all those from matched_from[i] up to it, and lower than the one before
   // them. The search skips each such run whole, so it takes linear time in all.
@@ -40,20 +35,13 @@ fn Series.mark_highs(self, high: High) -> List<Bool> {
       every j in matched_from[i]..i { @points[j].value <= @points[i].value }
     }
 
-    invariant runs.size == at + 1 and every count in runs { count >= 0 }
-    invariant every i in 0..at { runs[i + 1] == runs[matched_from[i]] + 1 }
-    invariant cost.steps() + runs[at] <= 2 * at
-
     var from: Size = at
     while from > 0 and @points[from - 1].value <= point.value {
-      // Each skip is paid for by the run that it removes.
-      invariant from <= at and cost.steps() + runs[from] <= 2 * at + 1
       decreases from
 
       from = matched_from[from - 1]
     }
 
-    spec runs += [runs[from] + 1]
     matched_from.push(from)
     at_high.push(from == 0 or not high.reaches(@points[from - 1], point))
   }

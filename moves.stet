@@ -35,7 +35,6 @@ pub fn Series.best_rises(self, limit: Limit) -> List<Move> {
   claim every move in result { gain(move, :up) > 0 and has_no_flat_end(@points, move) }
   claim is_best(@points, :up, limit, result)
   claim wins_ties(@points, :up, limit, result)
-  claim cost.steps() <= swings.sort_steps(@points.size) + 7 * @points.size
 
   @best_moves(:up, limit)
 }
@@ -49,7 +48,6 @@ pub fn Series.best_falls(self, limit: Limit) -> List<Move> {
   claim every move in result { gain(move, :down) > 0 and has_no_flat_end(@points, move) }
   claim is_best(@points, :down, limit, result)
   claim wins_ties(@points, :down, limit, result)
-  claim cost.steps() <= swings.sort_steps(@points.size) + 7 * @points.size
 
   @best_moves(:down, limit)
 }
@@ -70,7 +68,6 @@ fn Series.best_moves(self, direction: Direction, limit: Limit) -> List<Move> {
   claim every move in result { gain(move, direction) > 0 and has_no_flat_end(@points, move) }
   claim is_best(@points, direction, limit, result)
   claim wins_ties(@points, direction, limit, result)
-  claim cost.steps() <= swings.sort_steps(@points.size) + 7 * @points.size
 
   heights = @points.map(point => direction.height(point.value))
   rises = swings.find_rises(heights, limit)

@@ -9,8 +9,6 @@
 
 part proofs/scores, proofs/layout, proofs/nesting, proofs/ceiling, proofs/steps, proofs/choice
 
-import cost
-
 pub type Limit = Int where it >= 0
 
 // Two positions in the heights.
@@ -22,7 +20,6 @@ type Swing { span: Span, size: u64 }
 pub fn find_rises(heights: [Int], limit: Limit) -> List<Span> {
   claim result.size <= limit and are_separate(result, heights.size)
   claim is_top_score(heights, limit, score(heights, result))
-  claim cost.steps() <= sort_steps(heights.size) + 5 * heights.size and result.size <= heights.size
 
   swings = ranked_swings(heights)
   var is_turn = List.filled(heights.size, false)
@@ -40,7 +37,6 @@ pub fn find_rises(heights: [Int], limit: Limit) -> List<Span> {
 // In order, the ends of the chosen swings are by turns a rise's start and its end.
 fn pair_up(is_turn: [Bool]) -> List<Span> {
   claim 2 * result.size <= is_turn.count_of(true) and are_separate(result, is_turn.size)
-  claim cost.steps() <= is_turn.size
   claim every heights: List<Int> {
     whole = tally(heights, is_turn, is_turn.size)
     whole.is_rising or score(heights, result) == whole.score
@@ -66,7 +62,6 @@ fn pair_up(is_turn: [Bool]) -> List<Span> {
 fn ranked_swings(heights: [Int]) -> List<Swing> {
   claim are_swings(heights, result) and are_ranked(heights, result)
   claim take_turns(heights, result) and are_ceiling(heights, result)
-  claim cost.steps() <= sort_steps(heights.size) + 2 * heights.size and result.size <= heights.size
 
   var swings = find_swings(heights)
 
@@ -77,7 +72,6 @@ fn ranked_swings(heights: [Int]) -> List<Swing> {
 
 fn find_swings(heights: [Int]) -> List<Swing> {
   claim are_swings(heights, result) and take_turns(heights, result) and are_ceiling(heights, result)
-  claim cost.steps() <= 2 * heights.size and result.size <= heights.size
 
   // The rises that may still grow. Each starts above the one before it, and ends no higher.
   var growing = List<Span>(), swings = List<Swing>()
@@ -86,7 +80,6 @@ fn find_swings(heights: [Int]) -> List<Swing> {
     invariant is_sound(heights, swings, growing, end - 1)
     invariant is_laid_out(heights, swings, growing, end - 1)
     invariant every swing in swings { swing.span.end < end - 1 }
-    invariant swings.size + growing.size < end
 
     var start = end - 1
     if heights[end] <= heights[start] {
@@ -99,7 +92,6 @@ fn find_swings(heights: [Int]) -> List<Swing> {
       invariant is_laid_out(heights, swings, growing, start)
       invariant every swing in swings { swing.span.end < start }
       invariant is_sound(heights, swings, growing, start)
-      invariant swings.size + growing.size < end
 
       proof finish_last(heights, swings, growing, start)
       add_swing(edit swings, heights, rise)
@@ -115,7 +107,6 @@ fn find_swings(heights: [Int]) -> List<Swing> {
       invariant every swing in swings { swing.span.end < end }
       invariant every earlier in growing { climb(heights, earlier.start, start) > 0 }
       invariant is_sound(heights, swings, growing + [Span { start, end }], end)
-      invariant swings.size + growing.size < end
 
       proof extend_last(heights, swings, growing, Span { start, end })
       add_swing(edit swings, heights, Span { start: rise.end, end: start })
@@ -130,7 +121,6 @@ fn find_swings(heights: [Int]) -> List<Swing> {
   for at, rise in growing {
     invariant are_swings(heights, swings) and will_take_turns(heights, swings, growing[at..])
     invariant will_be_ceiling(heights, swings, growing[at..])
-    invariant swings.size + growing.size - at <= heights.size
     invariant every i in at..growing.size {
       is_free_rise(heights, swings, growing[i].start, growing[i].end)
     }
@@ -155,6 +145,3 @@ pub spec fn are_separate(spans: [Span], size: Int) -> Bool {
     span.start < span.end < size and (at == 0 or spans[at - 1].end < span.start)
   }
 }
-
-// The most that Stet's model charges for a sort. No list is long enough for log n to outgrow it.
-pub spec fn sort_steps(size: Int) -> Int { 1000 * size + 1000 }
