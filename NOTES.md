@@ -1,20 +1,7 @@
 # Notes
 
 ## Open questions about the spec
-- **What is a recovery against a recent high?** We take it to be the first item that's as high as
-  every recent one, and above the episode's bottom. Once the peak is too old to count, an episode can
-  so end below its peak. If it had to regain the peak, a recent high would give the same episodes as
-  the all-time one. The climb may be tiny, or already over: against the last 2 items, 100, 10, 90,
-  20, 20, 20 recovers at the last 20.
-- **Does a peak grow too old while its episode goes on?** We say not, so depth is the whole fall.
-  Against the last 2 items, 100, 90, 80, 70, 60, 50 is 50 deep. Measured from the high that's recent
-  at each item, as a rolling drawdown is, it would be 20.
-- **Is depth an amount or a percentage?** An amount, since a level or a score may be zero or less.
-  So a fund's fall from 1,000 to 900 ranks as deeper than its fall from 100 to 50.
-- **Do episodes overlap if they share an item?** We say not: one's recovery may be the next one's
-  peak. Chosen rises share no item.
-- **Is the number of rises exact, or a limit?** A limit. A rise that gains nothing is never returned.
-- **May two items have the same time?** Yes. "Before" then means earlier in the caller's list.
+None.
 
 ## Rules that must always hold
 1. Episodes never overlap, and no fall below the high is missed.
@@ -22,13 +9,34 @@
 3. An episode is marked open exactly when it hasn't recovered.
 4. A ranking has every episode once, with the deepest or longest first. Ties keep their given order.
 5. Each chosen rise or fall starts before it ends, none overlap, and there are no more than I asked for.
-6. No other choice of that many rises, or falls, has a greater total.
-7. Items that are out of order are refused, and any others get an exact answer.
-8. Of the choices with the greatest total, the one returned has the fewest moves. Of those, each of
-   its moves ends earliest. Of those, each starts latest. That leaves exactly one.
+6. No other choice of that many rises, or falls, has a greater total. By percentage, none compounds
+   to a greater gain, or loss.
+7. Items that are out of order are refused, and any others get an exact answer by amount.
+8. Of the choices with the greatest total, by amount or compounded, the one returned has the fewest
+   moves. Of those, each of its moves ends earliest. Of those, each starts latest. That leaves
+   exactly one.
+9. Ranking and sifting go by the exact percentage, never a rounded one. A sifting drops only the
+   episodes that are too shallow, and leaves the rest unchanged and in their given order.
+10. A value of zero or less never yields a made-up percentage, and never stops my program.
 
 ## Other rules
+- Against a recent high, a recovery is the first item that's as high as every recent one, and above
+  the episode's bottom. So it may be below the peak: against the last 2 items, 100, 10, 90, 20, 20,
+  20 recovers at the last 20.
+- Depth is the whole fall from the episode's own peak, however old that grows. Against the last 2
+  items, 100, 90, 80, 70, 60, 50 is 50 deep.
+- Depth is an amount, unless the caller asks for a percentage.
+- One episode's recovery may be the next one's peak. Chosen moves share no item.
+- The number of moves is a limit. A move that adds nothing is never returned.
+- Two items may have the same time. "Before" then means earlier in the caller's list.
 - An empty series is allowed, and has no episodes or moves.
-- A recent high's span or count is at least 1, and a limit on moves is at least 0. None of them has
-  an upper bound.
+- A recent high's span or count is at least 1. A limit on moves, and a least size to sift by, are at
+  least 0. None of them has an upper bound.
 - A chosen move has no flat stretch at either end.
+- An episode's percentage is its depth over its peak's value, and a move's is its amount over its
+  start's value. If that value is zero or less, there's none.
+- A percentage reads as the nearest whole number of basis points, and a half goes up.
+- Ranking or sifting by percentage is refused if an episode has no percentage. The refusal names the
+  item at the peak of the first such episode given.
+- Choosing moves by percentage is refused if any value is zero or less, whatever the limit. The
+  refusal names the first such item.
