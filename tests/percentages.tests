@@ -1,0 +1,41 @@
+import falls { Episode }
+import ./helpers { daily }
+
+const most = Int.max_value()
+
+fn readings(episodes: [Episode]) -> List<i128?> { episodes.map(episode => episode.basis_points()) }
+
+test "an episode reads its depth over its peak, against either kind of high" {
+  expect readings(daily([100, 50, 1000, 900, 1000]).episodes()) == [5000, 1000]
+  expect readings(daily([100, 90, 80, 70, 60, 50, 70, 28]).episodes(:last(2))) == [5000, 6000]
+}
+
+test "a reading is the nearest basis point, and a half goes up" {
+  expect readings(daily([3, 2, 300, 200, 300000, 199999]).episodes()) == [3333, 3333, 3333]
+  expect readings(daily([3, 1]).episodes()) == [6667]
+  expect readings(daily([20000, 19999]).episodes()) == [1]
+  expect readings(daily([20001, 20000]).episodes()) == [0]
+  expect readings(daily([20000, 19995]).episodes()) == [3]
+}
+
+test "a fall to zero is 100%, and a fall below zero is more" {
+  expect readings(daily([10, 0, 10, -5]).episodes()) == [10000, 15000]
+  expect daily([10, 0, 10, -5]).best_falls(2).map(it => it.basis_points()) == [10000, 15000]
+}
+
+test "there's no percentage from a value of zero or less" {
+  expect readings(daily([0, -5, 10, 8]).episodes()) == [none, 2000]
+  expect readings(daily([-1, -5]).episodes()) == [none]
+  expect daily([each(0, -1, Int.min_value()), 5]).best_rises(1)[0].basis_points() is none
+}
+
+test "a move that was chosen by amount reads its amount over its start" {
+  fall = daily([100, 50, 1000, 900, 1000]).best_falls(1)[0]
+  expect fall.start.index == 2 and fall.end.index == 3 and fall.basis_points() == 1000
+}
+
+test "the largest percentages are exact" {
+  expect daily([1, most]).best_rises(1)[0].basis_points() == 92233720368547758060000
+  expect readings(daily([1, Int.min_value()]).episodes()) == [92233720368547758090000]
+  expect readings(daily([most, Int.min_value()]).episodes()) == [20000]
+}
