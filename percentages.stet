@@ -1,6 +1,15 @@
-// Measures episodes and moves as percentages.
+// Measures episodes and moves as percentages, and ranks episodes by them.
 
 part of falls
+
+// The item at `index` has a value of zero or less, so no percentage can be measured from it.
+pub data NoPercentage { index: Size }
+
+NoPercentage is Shown {
+  fn text(self) -> Text {
+    "the item at index {@index} is zero or less, so there's no percentage from it"
+  }
+}
 
 // Its depth over its peak's value, to the nearest basis point (100 to a percent), with a half going
 // up. It's none if the peak is zero or less.
@@ -33,9 +42,56 @@ fn nearest_basis_points(gap: i128, whole: Int) -> i128? {
   (gap * basis_points_in_whole + whole / 2).floor_div(whole)
 }
 
+// Ranks episodes by their exact percentage. Those that tie stay in the order that they were given
+// in.
+pub fn deepest_first_by_percentage(episodes: [Episode]) -> List<Episode> fails NoPercentage {
+  claim never panics
+  claim succeeds == have_percentages(episodes)
+  claim if fails NoPercentage { index } { is_first_refused_peak(episodes, index) }
+  claim if succeeds { is_permutation(result, episodes) }
+  claim if succeeds {
+    every later in 0..result.size {
+      every earlier in 0..later { not is_deeper_by_percentage(result[later], result[earlier]) }
+    }
+  }
+
+  claim if succeeds {
+    keeps_ties(result, episodes, (a, b) => is_deeper_by_percentage(a, b))
+  }
+
+  check_peaks(episodes)
+  var ranked = copy episodes
+
+  // A depth is under 2^64 and a value is under 2^63, so their product fits in an i128.
+  ranked.sort_with((a, b) => a.depth() * b.peak.value > b.depth() * a.peak.value)
+  ranked
+}
+
+fn check_peaks(episodes: [Episode]) {
+  for episode in episodes {
+    if episode.peak.value <= 0 { fail NoPercentage { index: episode.peak.index } }
+  }
+}
+
 // The claims above are written in terms of these definitions, which are never compiled.
 
 // In basis points, `gap / whole` is at least `reading` less a half, and under `reading` and a half.
 pub spec fn rounds_to(gap: Int, whole: Int, reading: Int) -> Bool {
   (2 * reading - 1) * whole <= 2 * 10_000 * gap < (2 * reading + 1) * whole
+}
+
+pub spec fn have_percentages(episodes: [Episode]) -> Bool {
+  every episode in episodes { episode.peak.value > 0 }
+}
+
+// The item is the peak of the first of these episodes that has no percentage.
+pub spec fn is_first_refused_peak(episodes: [Episode], index: Int) -> Bool {
+  any at, episode in episodes {
+    episode.peak.index == index and episode.peak.value <= 0 and have_percentages(episodes[..at])
+  }
+}
+
+// The first one's depth over its peak is the greater fraction, if both peaks are above zero.
+pub spec fn is_deeper_by_percentage(a: Episode, b: Episode) -> Bool {
+  (a.peak.value - a.bottom.value) * b.peak.value > (b.peak.value - b.bottom.value) * a.peak.value
 }

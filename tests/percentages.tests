@@ -1,4 +1,4 @@
-import falls { Episode }
+import falls { Episode, NoPercentage }
 import ./helpers { daily }
 
 const most = Int.max_value()
@@ -38,4 +38,45 @@ test "the largest percentages are exact" {
   expect daily([1, most]).best_rises(1)[0].basis_points() == 92233720368547758060000
   expect readings(daily([1, Int.min_value()]).episodes()) == [92233720368547758090000]
   expect readings(daily([most, Int.min_value()]).episodes()) == [20000]
+}
+
+fn peaks(episodes: [Episode]) -> List<Int> { episodes.map(episode => Int(episode.peak.index)) }
+
+test "an early crash outranks a mild recent dip, though not by amount" {
+  episodes = daily([100, 50, 1000, 900, 1000]).episodes()
+  expect peaks(falls.deepest_first_by_percentage(episodes)) == [0, 2]
+  expect peaks(falls.deepest_first(episodes)) == [2, 0]
+  expect falls.deepest_first_by_percentage([]).is_empty()
+}
+
+test "episodes that read the same rank by their exact percentage, and ties keep their order" {
+  episodes = daily([3, 2, 300, 200, 300000, 199999]).episodes()
+  expect peaks(falls.deepest_first_by_percentage(episodes)) == [4, 0, 2]
+  expect peaks(falls.deepest_first_by_percentage(episodes.reversed())) == [4, 2, 0]
+}
+
+test "an open episode ranks by its depth so far" {
+  episodes = daily([100, 90, 80, 70, 60, 50, 70, 28]).episodes(:last(2))
+  expect peaks(episodes) == [0, 6] and episodes[1].is_open
+  expect peaks(falls.deepest_first_by_percentage(episodes)) == [6, 0]
+  expect peaks(falls.deepest_first(episodes)) == [0, 6]
+}
+
+test "a ranking is exact below zero, and at the largest values" {
+  values = each(
+    [10, 0, 10, -5],
+    [most - 1, 1, most, 1],
+    [most, Int.min_value() + 1, most, Int.min_value()],
+  )
+  expect peaks(falls.deepest_first_by_percentage(daily(values).episodes())) == [2, 0]
+}
+
+test "a ranking is refused at the first episode given that has no percentage" {
+  episodes = daily([0, -5, 10, 8]).episodes()
+  expect falls.deepest_first_by_percentage(episodes) fails NoPercentage { index: 0 }
+  expect peaks(falls.deepest_first(episodes)) == [0, 2]
+
+  backward = daily([-3, -5, 0, -5, 10, 8]).episodes().reversed()
+  expect falls.deepest_first_by_percentage(backward) fails problem
+    and "{problem}" == "the item at index 2 is zero or less, so there's no percentage from it"
 }
