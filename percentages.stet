@@ -1,4 +1,4 @@
-// Measures episodes and moves as percentages, and ranks episodes by them.
+// Measures episodes and moves as percentages, and ranks and sifts episodes by them.
 
 part of falls
 
@@ -67,6 +67,30 @@ pub fn deepest_first_by_percentage(episodes: [Episode]) -> List<Episode> fails N
   ranked
 }
 
+// The least size of episode to keep, in basis points. It's an i128, since a reading may be too
+// large for an Int.
+pub type Threshold = i128 where it >= 0
+
+// Keeps the episodes that are at least this deep, in the order that they were given in. It goes by
+// the exact percentage, so one that only rounds up to `least_basis_points` is dropped.
+pub fn sift_by_percentage(episodes: [Episode], least_basis_points: Threshold) -> List<Episode>
+    fails NoPercentage {
+  claim never panics
+  claim succeeds == have_percentages(episodes)
+  claim if fails NoPercentage { index } { is_first_refused_peak(episodes, index) }
+  claim if succeeds {
+    result == episodes.filter(episode => is_deep_enough(episode, least_basis_points))
+  }
+
+  check_peaks(episodes)
+
+  // Rounding down changes no comparison with a whole number, and multiplying it out could overflow.
+  episodes.filter(
+    episode => (episode.depth() * basis_points_in_whole).floor_div(episode.peak.value)
+      >= least_basis_points
+  )
+}
+
 fn check_peaks(episodes: [Episode]) {
   for episode in episodes {
     if episode.peak.value <= 0 { fail NoPercentage { index: episode.peak.index } }
@@ -94,4 +118,9 @@ pub spec fn is_first_refused_peak(episodes: [Episode], index: Int) -> Bool {
 // The first one's depth over its peak is the greater fraction, if both peaks are above zero.
 pub spec fn is_deeper_by_percentage(a: Episode, b: Episode) -> Bool {
   (a.peak.value - a.bottom.value) * b.peak.value > (b.peak.value - b.bottom.value) * a.peak.value
+}
+
+// Its depth over its peak is at least this many basis points, if the peak is above zero.
+pub spec fn is_deep_enough(episode: Episode, basis_points: Int) -> Bool {
+  (episode.peak.value - episode.bottom.value) * 10_000 >= basis_points * episode.peak.value
 }

@@ -76,3 +76,10 @@ pub fn pass_any_number(series: Series, number: Int) {
     _ = series.episodes(:last(number))
   }
 }
+
+// Nor has the least size to sift by.
+pub fn pass_any_size(episodes: [falls.Episode], basis_points: i128) {
+  claim never panics
+
+  if basis_points >= 0 { _ = falls.sift_by_percentage(episodes, basis_points) }
+}

@@ -80,3 +80,32 @@ test "a ranking is refused at the first episode given that has no percentage" {
   expect falls.deepest_first_by_percentage(backward) fails problem
     and "{problem}" == "the item at index 2 is zero or less, so there's no percentage from it"
 }
+
+test "sifting drops an episode that only rounds up to the least size" {
+  episodes = daily([100000, 90001, 100000, 90000, 100000, 80000]).episodes()
+  expect readings(episodes) == [1000, 1000, 2000]
+  expect peaks(episodes) == [0, 2, 4] and episodes[2].is_open
+  expect falls.sift_by_percentage(episodes, 1000) == episodes[1..]
+  expect falls.sift_by_percentage(episodes.reversed(), 1000) == episodes[1..].reversed()
+  expect falls.sift_by_percentage(episodes, 0) == episodes
+  expect falls.sift_by_percentage(episodes, 2001).is_empty()
+  expect falls.sift_by_percentage([], 1000).is_empty()
+}
+
+test "the least size may be as large as any reading, or larger" {
+  episodes = daily([1, Int.min_value(), most, 1]).episodes()
+  expect peaks(falls.sift_by_percentage(episodes, most)) == [0]
+  expect peaks(falls.sift_by_percentage(episodes, 92233720368547758090000)) == [0]
+  expect falls.sift_by_percentage(episodes, 92233720368547758090001).is_empty()
+  expect falls.sift_by_percentage(episodes, i128.max_value()).is_empty()
+}
+
+test "a sifting is refused at the first episode given that has no percentage" {
+  least = each(0, 1000, most)
+  expect falls.sift_by_percentage(daily([0, -5, 10, 8]).episodes(), least) fails NoPercentage {
+    index: 0,
+  }
+
+  backward = daily([-3, -5, 0, -5, 10, 8]).episodes().reversed()
+  expect falls.sift_by_percentage(backward, least) fails NoPercentage { index: 2 }
+}
