@@ -21,7 +21,42 @@ pub fn find_rises(heights: [Int], limit: Limit) -> List<Span> {
   claim result.size <= limit and are_separate(result, heights.size)
   claim is_top_score(heights, limit, score(heights, result))
 
-  swings = ranked_swings(heights)
+  choose_first(heights, ranked_swings(heights), limit)
+}
+
+// Chooses at most `limit` rises, whose ratios have the greatest product. The heights are the
+// values, either way up.
+//
+// That's the same search on the values' logarithms. They're in the same order as the values, so
+// they have the same swings, and only the ranking of those differs.
+pub fn find_rises_by_ratio(heights: [Int], values: [Int], limit: Limit) -> List<Span> {
+  require values.size == heights.size
+  claim result.size <= limit and are_separate(result, heights.size)
+
+  var swings = find_swings(heights)
+  swings.sort_with((a, b) => ranks_first_by_ratio(values, a, b))
+  choose_first(heights, swings, limit)
+}
+
+// Compares each swing's size over its lower value. As with amounts, the first to start wins a tie.
+fn ranks_first_by_ratio(values: [Int], a: Swing, b: Swing) -> Bool {
+  require a.span.start < a.span.end < values.size, b.span.start < b.span.end < values.size
+
+  a_share = i128(a.size) * min(values[b.span.start], values[b.span.end])
+  b_share = i128(b.size) * min(values[a.span.start], values[a.span.end])
+  a_share > b_share or (a_share == b_share and a.span.start < b.span.start)
+}
+
+// Returns the rises that the first `limit` swings make.
+fn choose_first(heights: [Int], swings: [Swing], limit: Limit) -> List<Span> {
+  proved require are_swings(heights, swings)
+  claim result.size <= limit and are_separate(result, heights.size)
+  claim if are_ranked(heights, swings)
+      and take_turns(heights, swings)
+      and are_ceiling(heights, swings) {
+    is_top_score(heights, limit, score(heights, result))
+  }
+
   var is_turn = List.filled(heights.size, false)
   for at, swing in swings.first_items(limit) {
     invariant is_turn.size == heights.size and is_turn.count_of(true) <= 2 * at
@@ -30,7 +65,14 @@ pub fn find_rises(heights: [Int], limit: Limit) -> List<Span> {
     is_turn[swing.span.end] = true
   }
 
-  proof first_swings_score_most(heights, swings, limit, is_turn)
+  proof {
+    if are_ranked(heights, swings)
+        and take_turns(heights, swings)
+        and are_ceiling(heights, swings) {
+      first_swings_score_most(heights, swings, limit, is_turn)
+    }
+  }
+
   pair_up(is_turn)
 }
 

@@ -1,4 +1,4 @@
-import falls { Series }
+import falls { Move, Series }
 import random
 
 // A series whose times are 0, 1, 2 and so on.
@@ -26,4 +26,23 @@ pub fn random_walk(seed: Size, size: Size) -> Series {
   }
 
   timed(items)
+}
+
+// The positions of each move's start and end.
+pub type Choice = List<(Int, Int)>
+
+pub fn outline(moves: [Move]) -> Choice {
+  moves.map(move => (Int(move.start.index), Int(move.end.index)))
+}
+
+// Every way to choose separate moves among this many items.
+pub fn all_choices(size: Size) -> List<Choice> {
+  var choices: List<Choice> = [[]]
+  for end in 0..size {
+    for start in 0..end {
+      for before in all_choices(start) { choices.push(before + [(Int(start), Int(end))]) }
+    }
+  }
+
+  choices
 }

@@ -1,9 +1,5 @@
-import falls { Move, Series }
-import ./helpers { all_lists, daily, random_walk, timed }
-
-fn outline(moves: [Move]) -> List<(Int, Int)> {
-  moves.map(move => (Int(move.start.index), Int(move.end.index)))
-}
+import falls { Series }
+import ./helpers { all_lists, daily, outline, random_walk, timed }
 
 test "a higher limit cuts a rise at its dips, and stops when there's no more to gain" {
   series = daily([1, 6, 3, 9, 2, 4])

@@ -1,14 +1,6 @@
 // Which of several equally good choices of moves is returned.
-import falls { Move }
 import random
-import ./helpers { all_lists, daily }
-
-// The positions of each move's start and end.
-type Choice = List<(Int, Int)>
-
-fn outline(moves: [Move]) -> Choice {
-  moves.map(move => (Int(move.start.index), Int(move.end.index)))
-}
+import ./helpers { Choice, all_choices, all_lists, daily, outline }
 
 test "of equal moves to the same end, the one that starts last is chosen" {
   expect outline(daily([0, 5, 0, 6]).best_rises(1)) == [(2, 3)]
@@ -22,18 +14,6 @@ test "the move that ends first is chosen, even if it's the longer one" {
 test "if cutting a rise gains as much as adding one, the earlier ends decide" {
   expect outline(daily([0, 5, 3, 9, 0, 2]).best_rises(2)) == [(0, 1), (2, 3)]
   expect outline(daily([0, 2, 0, 5, 3, 9]).best_rises(2)) == [(0, 1), (2, 5)]
-}
-
-// Every way to choose separate moves among this many items.
-fn all_choices(size: Size) -> List<Choice> {
-  var choices: List<Choice> = [[]]
-  for end in 0..size {
-    for start in 0..end {
-      for before in all_choices(start) { choices.push(before + [(Int(start), Int(end))]) }
-    }
-  }
-
-  choices
 }
 
 // Sorts every choice by README.md's rule, and expects the first that keeps to each limit.
