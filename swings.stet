@@ -14,6 +14,9 @@ pub type Limit = Int where it >= 0
 // Two positions in the heights.
 pub data Span { start: Size, end: Size }
 
+// The heights on another scale, such as that of their logarithms. Only the proofs use it.
+pub spec data Scale { heights: List<Int> }
+
 type Swing { span: Span, size: u64 }
 
 // Chooses at most `limit` rises, in order. It takes O(n log n) time, whatever the limit is.
@@ -21,7 +24,12 @@ pub fn find_rises(heights: [Int], limit: Limit) -> List<Span> {
   claim result.size <= limit and are_separate(result, heights.size)
   claim is_top_score(heights, limit, score(heights, result))
 
-  choose_first(heights, ranked_swings(heights), limit)
+  scale: ProofOnly<Scale> = proof_only(Scale { heights })
+  var swings = find_swings(heights, scale)
+
+  // A swing mustn't be chosen without the one around it, which may be no larger, but starts first.
+  swings.sort_by(swing => (-i128(swing.size), swing.span.start))
+  choose_first(swings, heights.size, limit, scale)
 }
 
 // Chooses at most `limit` rises, whose ratios have the greatest product. The heights are the
@@ -33,9 +41,10 @@ pub fn find_rises_by_ratio(heights: [Int], values: [Int], limit: Limit) -> List<
   require values.size == heights.size
   claim result.size <= limit and are_separate(result, heights.size)
 
-  var swings = find_swings(heights)
+  scale: ProofOnly<Scale> = proof_only(Scale { heights })
+  var swings = find_swings(heights, scale)
   swings.sort_with((a, b) => ranks_first_by_ratio(values, a, b))
-  choose_first(heights, swings, limit)
+  choose_first(swings, heights.size, limit, scale)
 }
 
 // Compares each swing's size over its lower value. As with amounts, the first to start wins a tie.
@@ -48,28 +57,28 @@ fn ranks_first_by_ratio(values: [Int], a: Swing, b: Swing) -> Bool {
 }
 
 // Returns the rises that the first `limit` swings make.
-fn choose_first(heights: [Int], swings: [Swing], limit: Limit) -> List<Span> {
-  proved require are_swings(heights, swings)
-  claim result.size <= limit and are_separate(result, heights.size)
-  claim if are_ranked(heights, swings)
-      and take_turns(heights, swings)
-      and are_ceiling(heights, swings) {
-    is_top_score(heights, limit, score(heights, result))
+fn choose_first(swings: [Swing], size: Size, limit: Limit, scale: ProofOnly<Scale>) -> List<Span> {
+  proved require size == scale.heights.size, size <= 1 << 48, are_swings(scale.heights, swings)
+  claim result.size <= limit and are_separate(result, size)
+  claim if are_ranked(scale.heights, swings)
+      and take_turns(scale.heights, swings)
+      and are_ceiling(scale.heights, swings) {
+    is_top_score(scale.heights, limit, score(scale.heights, result))
   }
 
-  var is_turn = List.filled(heights.size, false)
+  var is_turn = List.filled(size, false)
   for at, swing in swings.first_items(limit) {
-    invariant is_turn.size == heights.size and is_turn.count_of(true) <= 2 * at
+    invariant is_turn.size == size and is_turn.count_of(true) <= 2 * at
 
     is_turn[swing.span.start] = true
     is_turn[swing.span.end] = true
   }
 
   proof {
-    if are_ranked(heights, swings)
-        and take_turns(heights, swings)
-        and are_ceiling(heights, swings) {
-      first_swings_score_most(heights, swings, limit, is_turn)
+    if are_ranked(scale.heights, swings)
+        and take_turns(scale.heights, swings)
+        and are_ceiling(scale.heights, swings) {
+      first_swings_score_most(scale.heights, swings, limit, is_turn)
     }
   }
 
@@ -79,19 +88,19 @@ fn choose_first(heights: [Int], swings: [Swing], limit: Limit) -> List<Span> {
 // In order, the ends of the chosen swings are by turns a rise's start and its end.
 fn pair_up(is_turn: [Bool]) -> List<Span> {
   claim 2 * result.size <= is_turn.count_of(true) and are_separate(result, is_turn.size)
-  claim every heights: List<Int> {
-    whole = tally(heights, is_turn, is_turn.size)
-    whole.is_rising or score(heights, result) == whole.score
+  claim every scale: Scale {
+    whole = tally(scale.heights, is_turn, is_turn.size)
+    whole.is_rising or score(scale.heights, result) == whole.score
   }
 
   var rises = List<Span>(), started: Size? = none
   for at in 0..is_turn.size {
     invariant 2 * rises.size + Int(started is not none) == is_turn[..at].count_of(true)
     invariant are_separate(rises, started else at) and if started is some(start) { start < at }
-    invariant every heights: List<Int> {
-      pending = if started is some(start) { start_score(heights, start) } else { 0 }
-      tally(heights, is_turn, at)
-        == Tally { score: score(heights, rises) + pending, is_rising: started is not none }
+    invariant every scale: Scale {
+      pending = if started is some(start) { start_score(scale.heights, start) } else { 0 }
+      tally(scale.heights, is_turn, at)
+        == Tally { score: score(scale.heights, rises) + pending, is_rising: started is not none }
     }
 
     if not is_turn[at] { continue }
@@ -101,57 +110,52 @@ fn pair_up(is_turn: [Bool]) -> List<Span> {
   rises
 }
 
-fn ranked_swings(heights: [Int]) -> List<Swing> {
-  claim are_swings(heights, result) and are_ranked(heights, result)
-  claim take_turns(heights, result) and are_ceiling(heights, result)
+// The search only compares heights, so its claims hold on any scale that keeps their order.
+fn find_swings(heights: [Int], scale: ProofOnly<Scale>) -> List<Swing> {
+  spec scaled = scale.heights
 
-  var swings = find_swings(heights)
-
-  // A swing mustn't be chosen without the one around it, which may be no larger, but starts first.
-  swings.sort_by(swing => (-i128(swing.size), swing.span.start))
-  swings
-}
-
-fn find_swings(heights: [Int]) -> List<Swing> {
-  claim are_swings(heights, result) and take_turns(heights, result) and are_ceiling(heights, result)
+  proved require have_same_order(heights, scaled)
+  claim every swing in result { swing.size == distance(heights, swing.span) }
+  claim are_swings(scaled, result) and take_turns(scaled, result) and are_ceiling(scaled, result)
 
   // The rises that may still grow. Each starts above the one before it, and ends no higher.
   var growing = List<Span>(), swings = List<Swing>()
-  proof at_first(heights)
+  proof at_first(scaled)
   for end in 1..heights.size {
-    invariant is_sound(heights, swings, growing, end - 1)
-    invariant is_laid_out(heights, swings, growing, end - 1)
+    invariant is_sound(scaled, swings, growing, end - 1)
+    invariant is_laid_out(scaled, swings, growing, end - 1)
     invariant every swing in swings { swing.span.end < end - 1 }
 
     var start = end - 1
     if heights[end] <= heights[start] {
-      proof step_down(heights, swings, growing, start)
+      proof step_down(scaled, swings, growing, start)
       continue
     }
 
     // Once the heights are back down to a rise's start, there's nothing to gain by extending it.
     while growing.last() is some(rise) and heights[start] <= heights[rise.start] {
-      invariant is_laid_out(heights, swings, growing, start)
+      invariant is_laid_out(scaled, swings, growing, start)
       invariant every swing in swings { swing.span.end < start }
-      invariant is_sound(heights, swings, growing, start)
+      invariant is_sound(scaled, swings, growing, start)
 
-      proof finish_last(heights, swings, growing, start)
+      proof finish_last(scaled, swings, growing, start, distance(heights, rise))
       add_swing(edit swings, heights, rise)
       _ = growing.pop()
     }
 
-    proof step_up(heights, swings, growing, Span { start, end })
+    proof step_up(scaled, swings, growing, Span { start, end })
 
     // Once they pass a rise's end, it grows to here, and what lay between is a dip inside it.
     while growing.last() is some(rise) and heights[end] > heights[rise.end] {
-      invariant is_laid_out(heights, swings, growing, start)
-        and is_free_rise(heights, swings, start, end)
+      invariant is_laid_out(scaled, swings, growing, start)
+        and is_free_rise(scaled, swings, start, end)
       invariant every swing in swings { swing.span.end < end }
-      invariant every earlier in growing { climb(heights, earlier.start, start) > 0 }
-      invariant is_sound(heights, swings, growing + [Span { start, end }], end)
+      invariant every earlier in growing { climb(scaled, earlier.start, start) > 0 }
+      invariant is_sound(scaled, swings, growing + [Span { start, end }], end)
 
-      proof extend_last(heights, swings, growing, Span { start, end })
-      add_swing(edit swings, heights, Span { start: rise.end, end: start })
+      dip = Span { start: rise.end, end: start }
+      proof extend_last(scaled, swings, growing, Span { start, end }, distance(heights, dip))
+      add_swing(edit swings, heights, dip)
       start = rise.start
       _ = growing.pop()
     }
@@ -159,12 +163,12 @@ fn find_swings(heights: [Int]) -> List<Swing> {
     growing.push(Span { start, end })
   }
 
-  proof at_last(heights, swings, growing)
+  proof at_last(scaled, swings, growing)
   for at, rise in growing {
-    invariant are_swings(heights, swings) and will_take_turns(heights, swings, growing[at..])
-    invariant will_be_ceiling(heights, swings, growing[at..])
+    invariant are_swings(scaled, swings) and will_take_turns(scaled, swings, growing[at..])
+    invariant will_be_ceiling(scaled, swings, growing[at..])
     invariant every i in at..growing.size {
-      is_free_rise(heights, swings, growing[i].start, growing[i].end)
+      is_free_rise(scaled, swings, growing[i].start, growing[i].end)
     }
 
     add_swing(edit swings, heights, rise)
@@ -185,5 +189,11 @@ fn add_swing(edit swings: List<Swing>, heights: [Int], span: Span) {
 pub spec fn are_separate(spans: [Span], size: Int) -> Bool {
   every at, span in spans {
     span.start < span.end < size and (at == 0 or spans[at - 1].end < span.start)
+  }
+}
+
+pub spec fn have_same_order(heights: [Int], scaled: [Int]) -> Bool {
+  scaled.size == heights.size and every i in 0..heights.size {
+    every j in 0..heights.size { (heights[i] < heights[j]) == (scaled[i] < scaled[j]) }
   }
 }

@@ -3,9 +3,7 @@
 part of swings
 
 spec fn is_swing(heights: [Int], swing: Swing) -> Bool {
-  swing.span.start < swing.span.end < heights.size
-    and swing.size > 0
-    and swing.size == climb(heights, swing.foot(heights), swing.top(heights))
+  swing.span.start < swing.span.end < heights.size and swing.extent(heights) > 0
 }
 
 // They share no position. If they're the same size, the one that starts first has the first top.
@@ -14,7 +12,7 @@ spec fn are_distinct(heights: [Int], a: Swing, b: Swing) -> Bool {
     and a.span.start != b.span.end
     and a.span.end != b.span.start
     and a.span.end != b.span.end
-    and if a.size == b.size {
+    and if a.extent(heights) == b.extent(heights) {
       (a.span.start < b.span.start) == (a.top(heights) < b.top(heights))
     }
 }
@@ -41,7 +39,7 @@ spec fn are_narrowing(heights: [Int], rises: [Span]) -> Bool {
 spec fn is_free_rise(heights: [Int], swings: [Swing], start: Int, end: Int) -> Bool {
   start < end and climb(heights, start, end) > 0 and every swing in swings {
     if start <= swing.span.end {
-      swing.size < climb(heights, start, end)
+      swing.extent(heights) < climb(heights, start, end)
         and start < swing.span.start
         and (swing.span.end < end or end < swing.span.start)
     }

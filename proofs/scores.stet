@@ -34,6 +34,14 @@ spec fn climb(heights: [Int], from: Int, to: Int) -> Int {
   height_at(heights, to) - height_at(heights, from)
 }
 
+// The size that `add_swing` gives this span.
+spec fn distance(heights: [Int], span: Span) -> u64 {
+  u64.of(climb(heights, span.start, span.end).abs()) else u64.max_value()
+}
+
+// Its size, on the scale of these heights.
+spec fn Swing.extent(self, heights: [Int]) -> Int { climb(heights, @span.start, @span.end).abs() }
+
 // Choosing a swing makes its top the end of a rise, and its foot the start of one.
 spec fn Swing.top(self, heights: [Int]) -> Int {
   if climb(heights, @span.start, @span.end) > 0 { @span.end } else { @span.start }

@@ -8,9 +8,8 @@ spec fn is_sound(heights: [Int], swings: [Swing], growing: [Span], now: Int) -> 
 }
 
 // What `add_swing` makes of the swings.
-spec fn with_swing(heights: [Int], swings: [Swing], span: Span) -> [Swing] {
-  size = u64.of(climb(heights, span.start, span.end).abs()) else u64.max_value()
-  if size > 0 { swings + [Swing { span, size }] } else { swings }
+spec fn with_swing(heights: [Int], swings: [Swing], span: Span, size: u64) -> [Swing] {
+  if climb(heights, span.start, span.end) != 0 { swings + [Swing { span, size }] } else { swings }
 }
 
 proof fn at_first(heights: [Int]) { claim is_sound(heights, [], [], 0) }
@@ -23,17 +22,17 @@ proof fn step_down(heights: [Int], swings: [Swing], growing: [Span], now: Int) {
   no_better_end(heights, growing, now, now)
 }
 
-proof fn finish_last(heights: [Int], swings: [Swing], growing: [Span], now: Int) {
+proof fn finish_last(heights: [Int], swings: [Swing], growing: [Span], now: Int, size: u64) {
   require is_sound(heights, swings, growing, now), is_laid_out(heights, swings, growing, now)
 
   spec last = growing.size - 1
 
   require last >= 0, climb(heights, growing[last].start, now) <= 0
 
-  claim is_sound(heights, with_swing(heights, swings, growing[last]), growing[..last], now)
+  claim is_sound(heights, with_swing(heights, swings, growing[last], size), growing[..last], now)
 
   // The rise is now inside a dip that's worth more. This step also keeps the proof quick.
-  after = with_swing(heights, swings, growing[last])
+  after = with_swing(heights, swings, growing[last], size)
   prove every fee: Fee {
     every at in 0..=heights.size {
       has_room(heights, growing[..last], now, fee, at, under_way(heights, after, fee, at))
@@ -52,7 +51,7 @@ proof fn step_up(heights: [Int], swings: [Swing], growing: [Span], step: Span) {
   no_better_end(heights, growing, step.start, step.start)
 }
 
-proof fn extend_last(heights: [Int], swings: [Swing], growing: [Span], next: Span) {
+proof fn extend_last(heights: [Int], swings: [Swing], growing: [Span], next: Span, size: u64) {
   spec last = growing.size - 1
 
   require is_sound(heights, swings, growing + [next], next.end)
@@ -60,10 +59,15 @@ proof fn extend_last(heights: [Int], swings: [Swing], growing: [Span], next: Spa
 
   spec dip = Span { start: growing[last].end, end: next.start }
   spec joined = Span { start: growing[last].start, end: next.end }
-  claim is_sound(heights, with_swing(heights, swings, dip), growing[..last] + [joined], next.end)
+  claim is_sound(
+    heights,
+    with_swing(heights, swings, dip, size),
+    growing[..last] + [joined],
+    next.end,
+  )
 
   // The dip is now inside a rise that's worth more. This step also keeps the proof quick.
-  after = with_swing(heights, swings, dip)
+  after = with_swing(heights, swings, dip, size)
   grown = growing[..last] + [joined]
   prove every fee: Fee {
     every at in 0..=heights.size {
@@ -75,6 +79,20 @@ proof fn extend_last(heights: [Int], swings: [Swing], growing: [Span], next: Spa
     unfold has_room(heights, grown, next.end, fee, at, under_way(heights, after, fee, at))
     cases at > dip.end, at > dip.start
   }
+
+  // The dip and the joined rise make as much as the two rises did. Without these steps, the claim
+  // is only proved for heights that fit in an Int.
+  prove every fee: Fee {
+    surplus(heights, swings, fee) + surplus_to_come(heights, growing + [next], fee)
+        <= surplus(heights, after, fee) + surplus_to_come(heights, grown, fee)
+      and surplus(heights, swings, fee) + best_start(heights, growing + [next], next.end, fee)
+        <= surplus(heights, after, fee) + best_start(heights, grown, next.end, fee)
+  } by {
+    unfold best_start(heights, growing + [next], next.end, fee) 2
+    unfold best_start(heights, grown, next.end, fee)
+  }
+
+  prove cover_earnings(heights, after, grown, next.end)
 }
 
 proof fn at_last(heights: [Int], swings: [Swing], growing: [Span]) {
