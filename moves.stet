@@ -73,13 +73,8 @@ fn Series.best_moves(self, direction: Direction, limit: Limit) -> List<Move> {
   rises = swings.find_rises(heights, limit)
   moves = rises.map(rise => Move { start: @points[rise.start], end: @points[rise.end] })
   proof {
-    top_spans_are_top_moves(@points, direction, limit, heights, moves)
-    top_score_is_best(@points, direction, limit, moves)
-    top_score_wins_ties(@points, direction, limit, moves)
-    top_moves_all_gain(@points, direction, limit, moves)
-    prove every at, move in moves { has_no_flat_end(@points, move) } by {
-      top_move_is_trim(@points, direction, limit, moves, at)
-    }
+    top_spans_are_best(@points, heights, limit, moves)
+    climbs_are_gains(@points, direction, heights)
   }
 
   moves

@@ -1,19 +1,36 @@
 // The choice with the top score has the greatest total, and each of its moves gains something.
+//
+// There's a height for each point. They may be on any scale, so this serves amounts and
+// percentages.
 
 part of falls
 
-spec fn move_score(move: Move, direction: Direction) -> Int {
-  gain(move, direction) * (1 << 384) - (1 << 256) - move.end.index * (1 << 128) + move.start.index
+spec fn climb(move: Move, heights: [Int]) -> Int {
+  (heights.get(move.end.index) else 0) - (heights.get(move.start.index) else 0)
 }
 
-spec fn score(moves: [Move], direction: Direction) -> Int {
-  moves.sum(move => move_score(move, direction))
+spec fn total_climb(moves: [Move], heights: [Int]) -> Int {
+  moves.sum(move => climb(move, heights))
 }
 
-spec fn scores_most(points: [Point], direction: Direction, limit: Limit, moves: [Move]) -> Bool {
+spec fn climbs_most(points: [Point], heights: [Int], limit: Limit, moves: [Move]) -> Bool {
+  every rival: List<Move> {
+    if rival.size <= limit and are_separate(points, rival) {
+      total_climb(rival, heights) <= total_climb(moves, heights)
+    }
+  }
+}
+
+spec fn move_score(move: Move, heights: [Int]) -> Int {
+  climb(move, heights) * (1 << 384) - (1 << 256) - move.end.index * (1 << 128) + move.start.index
+}
+
+spec fn score(moves: [Move], heights: [Int]) -> Int { moves.sum(move => move_score(move, heights)) }
+
+spec fn scores_most(points: [Point], heights: [Int], limit: Limit, moves: [Move]) -> Bool {
   moves.size <= min(limit, 1 << 48) and are_separate(points, moves) and every rival: List<Move> {
     if rival.size <= limit and are_separate(points, rival) {
-      score(rival, direction) <= score(moves, direction)
+      score(rival, heights) <= score(moves, heights)
     }
   }
 }
@@ -22,40 +39,26 @@ spec fn spans_of(moves: [Move]) -> [swings.Span] {
   moves.map(move => swings.Span { start: move.start.index, end: move.end.index })
 }
 
-spec fn are_heights(points: [Point], direction: Direction, heights: [Int]) -> Bool {
-  heights.size == points.size
-    and every at, point in points { heights[at] == direction.height(point.value) }
-}
-
-proof fn scores_agree(points: [Point], direction: Direction, heights: [Int], moves: [Move]) {
-  require are_heights(points, direction, heights), are_separate(points, moves)
-  claim score(moves, direction) == swings.score(heights, spans_of(moves))
+proof fn scores_agree(heights: [Int], moves: [Move]) {
+  claim score(moves, heights) == swings.score(heights, spans_of(moves))
   decreases moves.size
 
-  if moves.size > 0 {
-    scores_agree(points, direction, heights, moves[..moves.size - 1])
-  }
+  if moves.size > 0 { scores_agree(heights, moves[..moves.size - 1]) }
 }
 
-proof fn top_spans_are_top_moves(
-  points: [Point],
-  direction: Direction,
-  limit: Limit,
-  heights: [Int],
-  moves: [Move],
-) {
-  require are_heights(points, direction, heights),
+proof fn top_spans_are_top_moves(points: [Point], heights: [Int], limit: Limit, moves: [Move]) {
+  require heights.size == points.size,
     are_separate(points, moves),
     moves.size <= min(limit, 1 << 48)
   require swings.is_top_score(heights, limit, swings.score(heights, spans_of(moves)))
-  claim scores_most(points, direction, limit, moves)
+  claim scores_most(points, heights, limit, moves)
 
-  scores_agree(points, direction, heights, moves)
+  scores_agree(heights, moves)
 
   // Any rival moves are rival spans too.
   prove every rival: List<Move> {
     if rival.size <= limit and are_separate(points, rival) {
-      score(rival, direction) <= score(moves, direction)
+      score(rival, heights) <= score(moves, heights)
     }
   } by {
     prove swings.are_separate(spans_of(rival), heights.size)
@@ -66,9 +69,9 @@ spec fn sum_of_ends(moves: [Move]) -> Int { moves.sum(move => move.end.index) }
 spec fn sum_of_starts(moves: [Move]) -> Int { moves.sum(move => move.start.index) }
 
 // No part of a score can make up for the part before it.
-proof fn score_in_parts(moves: [Move], direction: Direction) {
-  claim score(moves, direction)
-    == total_gain(moves, direction) * (1 << 384)
+proof fn score_in_parts(moves: [Move], heights: [Int]) {
+  claim score(moves, heights)
+    == total_climb(moves, heights) * (1 << 384)
       - moves.size * (1 << 256)
       - sum_of_ends(moves) * (1 << 128)
       + sum_of_starts(moves)
@@ -76,27 +79,57 @@ proof fn score_in_parts(moves: [Move], direction: Direction) {
   claim 0 <= sum_of_starts(moves) <= moves.size * (1 << 56)
   decreases moves.size
 
-  if moves.size > 0 { score_in_parts(moves[..moves.size - 1], direction) }
+  if moves.size > 0 { score_in_parts(moves[..moves.size - 1], heights) }
 }
 
-proof fn top_score_is_best(points: [Point], direction: Direction, limit: Limit, moves: [Move]) {
-  require scores_most(points, direction, limit, moves)
-  claim is_best(points, direction, limit, moves)
+proof fn top_score_is_best(points: [Point], heights: [Int], limit: Limit, moves: [Move]) {
+  require scores_most(points, heights, limit, moves)
+  claim climbs_most(points, heights, limit, moves)
 
-  score_in_parts(moves, direction)
+  score_in_parts(moves, heights)
   prove every rival: List<Move> {
     if rival.size <= limit and are_separate(points, rival) {
-      total_gain(rival, direction) <= total_gain(moves, direction)
+      total_climb(rival, heights) <= total_climb(moves, heights)
     }
   } by {
-    score_in_parts(rival, direction)
+    score_in_parts(rival, heights)
   }
 }
 
 // Leaving out a move that gains nothing would raise the score.
-proof fn top_moves_all_gain(points: [Point], direction: Direction, limit: Limit, moves: [Move]) {
-  require scores_most(points, direction, limit, moves)
-  claim every at in 0..moves.size { gain(moves[at], direction) > 0 } by {
+proof fn top_moves_all_gain(points: [Point], heights: [Int], limit: Limit, moves: [Move]) {
+  require scores_most(points, heights, limit, moves)
+  claim every at in 0..moves.size { climb(moves[at], heights) > 0 } by {
     prove are_separate(points, moves.without(at))
+  }
+}
+
+// All that follows from the top score.
+proof fn top_spans_are_best(points: [Point], heights: [Int], limit: Limit, moves: [Move]) {
+  require heights.size == points.size,
+    are_separate(points, moves),
+    moves.size <= min(limit, 1 << 48)
+  require every at, point in points { point.index == at }
+  require keeps_flats(points, heights)
+  require swings.is_top_score(heights, limit, swings.score(heights, spans_of(moves)))
+  claim every move in moves { climb(move, heights) > 0 and has_no_flat_end(points, move) }
+  claim climbs_most(points, heights, limit, moves)
+  claim wins_equal_climbs(points, heights, limit, moves)
+
+  top_spans_are_top_moves(points, heights, limit, moves)
+  top_score_is_best(points, heights, limit, moves)
+  top_score_wins_ties(points, heights, limit, moves)
+  top_moves_all_gain(points, heights, limit, moves)
+  prove every at, move in moves { has_no_flat_end(points, move) } by {
+    top_move_is_trim(points, heights, limit, moves, at)
+  }
+}
+
+// By amount, a choice gains as much as its heights climb.
+proof fn climbs_are_gains(points: [Point], direction: Direction, heights: [Int]) {
+  require heights.size == points.size
+  require every at, point in points { heights[at] == direction.height(point.value) }
+  claim every moves: List<Move> {
+    if are_separate(points, moves) { total_climb(moves, heights) == total_gain(moves, direction) }
   }
 }
