@@ -6,7 +6,7 @@ pub module
 must only panic explicitly
 must terminate
 
-part highs, episodes, moves, percentages, compounding, proofs/moves, proofs/ties
+part highs, episodes, moves, percentages, compounding, proofs/moves, proofs/ties, proofs/products
 
 // One of the caller's items. `index` is its position in the list that was given to `Series.of`.
 pub data Point { index: Size, time: Int, value: Int }

@@ -8,6 +8,7 @@
 // The parts below prove that, and are best read in the order that they're listed.
 
 part proofs/scores, proofs/layout, proofs/nesting, proofs/ceiling, proofs/steps, proofs/choice
+part proofs/ratios
 
 pub type Limit = Int where it >= 0
 
@@ -37,12 +38,20 @@ pub fn find_rises(heights: [Int], limit: Limit) -> List<Span> {
 //
 // That's the same search on the values' logarithms. They're in the same order as the values, so
 // they have the same swings, and only the ranking of those differs.
-pub fn find_rises_by_ratio(heights: [Int], values: [Int], limit: Limit) -> List<Span> {
-  require values.size == heights.size
+pub fn find_rises_by_ratio(
+  heights: [Int],
+  values: [Int],
+  limit: Limit,
+  scale: ProofOnly<Scale>,
+) -> List<Span> {
+  proved require every value in values { value > 0 }
+  proved require have_same_gaps(heights, values), have_same_gaps(scale.heights, logs_of(values))
+  proved require have_same_order(heights, scale.heights)
   claim result.size <= limit and are_separate(result, heights.size)
+  claim is_top_score(scale.heights, limit, score(scale.heights, result))
 
-  scale: ProofOnly<Scale> = proof_only(Scale { heights })
   var swings = find_swings(heights, scale)
+  proof ratios_rank_as_logs(heights, values, scale.heights, swings)
   swings.sort_with((a, b) => ranks_first_by_ratio(values, a, b))
   choose_first(swings, heights.size, limit, scale)
 }
@@ -58,13 +67,11 @@ fn ranks_first_by_ratio(values: [Int], a: Swing, b: Swing) -> Bool {
 
 // Returns the rises that the first `limit` swings make.
 fn choose_first(swings: [Swing], size: Size, limit: Limit, scale: ProofOnly<Scale>) -> List<Span> {
-  proved require size == scale.heights.size, size <= 1 << 48, are_swings(scale.heights, swings)
+  proved require size == scale.heights.size, size <= 1 << 48
+  proved require are_swings(scale.heights, swings), are_ranked(scale.heights, swings)
+  proved require take_turns(scale.heights, swings), are_ceiling(scale.heights, swings)
   claim result.size <= limit and are_separate(result, size)
-  claim if are_ranked(scale.heights, swings)
-      and take_turns(scale.heights, swings)
-      and are_ceiling(scale.heights, swings) {
-    is_top_score(scale.heights, limit, score(scale.heights, result))
-  }
+  claim is_top_score(scale.heights, limit, score(scale.heights, result))
 
   var is_turn = List.filled(size, false)
   for at, swing in swings.first_items(limit) {
@@ -74,14 +81,7 @@ fn choose_first(swings: [Swing], size: Size, limit: Limit, scale: ProofOnly<Scal
     is_turn[swing.span.end] = true
   }
 
-  proof {
-    if are_ranked(scale.heights, swings)
-        and take_turns(scale.heights, swings)
-        and are_ceiling(scale.heights, swings) {
-      first_swings_score_most(scale.heights, swings, limit, is_turn)
-    }
-  }
-
+  proof first_swings_score_most(scale.heights, swings, limit, is_turn)
   pair_up(is_turn)
 }
 
