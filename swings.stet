@@ -50,19 +50,49 @@ pub fn find_rises_by_ratio(
   claim result.size <= limit and are_separate(result, heights.size)
   claim is_top_score(scale.heights, limit, score(scale.heights, result))
 
-  var swings = find_swings(heights, scale)
+  swings = find_swings(heights, scale)
   proof ratios_rank_as_logs(heights, values, scale.heights, swings)
-  swings.sort_with((a, b) => ranks_first_by_ratio(values, a, b))
-  choose_first(swings, heights.size, limit, scale)
+  choose_first(rank_by_ratio(swings, values, scale), heights.size, limit, scale)
 }
 
-// Compares each swing's size over its lower value. As with amounts, the first to start wins a tie.
-fn ranks_first_by_ratio(values: [Int], a: Swing, b: Swing) -> Bool {
-  require a.span.start < a.span.end < values.size, b.span.start < b.span.end < values.size
+fn rank_by_ratio(swings: [Swing], values: [Int], scale: ProofOnly<Scale>) -> List<Swing> {
+  proved require values.size == scale.heights.size, are_swings(scale.heights, swings)
+  proved require every a in swings {
+    every b in swings { ratios_match_logs(values, scale.heights, a, b) }
+  }
 
-  a_share = i128(a.size) * min(values[b.span.start], values[b.span.end])
-  b_share = i128(b.size) * min(values[a.span.start], values[a.span.end])
-  a_share > b_share or (a_share == b_share and a.span.start < b.span.start)
+  claim is_permutation(result, swings) and are_ranked(scale.heights, result)
+
+  var ratios = swings.map(swing => SwingRatio {
+    swing,
+    low: min(values[swing.span.start], values[swing.span.end]),
+  })
+
+  prove every a in ratios {
+    every b in ratios {
+      a.ranks_before(b) == ranks_before(scale.heights, a.swing, b.swing)
+    }
+  }
+
+  ratios.sort_with((a, b) => a.ranks_before(b))
+  ranked = ratios.map(ratio => ratio.swing)
+  prove is_permutation(ranked, swings)
+  prove are_swings(scale.heights, ranked)
+  prove every j in 0..ranked.size {
+    every i in 0..j { not ranks_before(scale.heights, ranked[j], ranked[i]) }
+  }
+
+  ranked
+}
+
+// A swing's size over `low`, which is the lower of the values at its ends.
+type SwingRatio { swing: Swing, low: Int }
+
+// The greater ratio goes first. As with amounts, the first to start wins a tie.
+fn SwingRatio.ranks_before(self, other: SwingRatio) -> Bool {
+  ours = i128(@swing.size) * other.low
+  theirs = i128(other.swing.size) * @low
+  ours > theirs or (ours == theirs and @swing.span.start < other.swing.span.start)
 }
 
 // Returns the rises that the first `limit` swings make.
