@@ -1,6 +1,6 @@
 // This file is only here for its proofs, and the package's users can't import it.
 
-import ./falls { Series }
+import ./falls { Episode, NoPercentage, Series }
 
 pub data Item { time: Int?, value: Int? }
 pub data Unreadable { item: Item }
@@ -69,6 +69,8 @@ pub fn pass_any_number(series: Series, number: Int) {
   if number >= 0 {
     _ = series.best_rises(number)
     _ = series.best_falls(number)
+    _ = series.best_rises_by_percentage(number) catch NoPercentage(_) {}
+    _ = series.best_falls_by_percentage(number) catch NoPercentage(_) {}
   }
 
   if number >= 1 {
@@ -78,7 +80,7 @@ pub fn pass_any_number(series: Series, number: Int) {
 }
 
 // Nor has the least size to sift by.
-pub fn pass_any_size(episodes: [falls.Episode], basis_points: i128) {
+pub fn pass_any_size(episodes: [Episode], basis_points: i128) {
   claim never panics
 
   if basis_points >= 0 { _ = falls.sift_by_percentage(episodes, basis_points) }

@@ -43,10 +43,37 @@ fn check(values: [Int]) {
   _ = falls.longest_first(series.episodes(:last(size / 10)))
 }
 
+// The same shape, stretched and lifted above zero, so that a product of two values needs 128 bits.
+fn check_percentages(values: [Int]) {
+  series = Series.of(values, _ => 0, value => (value + size + 1) * (1 << 42))
+
+  // With no limit, both kinds of rise take in every step up.
+  rises = series.best_rises_by_percentage(Int.max_value())
+  if rises != series.best_rises(size) { panic("the rises differ") }
+  if series.best_rises_by_percentage(size / 10).size != min(size / 10, rises.size) {
+    panic("a rise was left out")
+  }
+
+  deepest = falls.deepest_first_by_percentage(series.episodes())
+  worst = series.best_falls_by_percentage(1)
+  if deepest.first_items(1).map(it => it.basis_points()) != worst.map(it => it.basis_points()) {
+    panic("the percentages differ")
+  }
+
+  // This high gives the most episodes. Those that a sifting keeps are the ones that rank first.
+  ranked = falls.deepest_first_by_percentage(series.episodes(:last(1)))
+  kept = falls.sift_by_percentage(ranked, 5)
+  if kept != ranked.first_items(kept.size) { panic("a deeper episode was dropped") }
+}
+
 fn main() {
   for shape in Shape.all {
     start = Clock.monotonic()
     check(values_of(shape))
     Console.print("{shape.name}: {Clock.monotonic() - start}")
+
+    halfway = Clock.monotonic()
+    check_percentages(values_of(shape))
+    Console.print("{shape.name}, by percentage: {Clock.monotonic() - halfway}")
   }
 }
