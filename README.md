@@ -1,5 +1,5 @@
 # falls
-How far did a reservoir, a fund or a fitness score drop from its high, and how long did it take to return? This Stet package breaks a series into episodes of falling and climbing back, ranks them, and picks the best few separate rises or falls.
+How far did a reservoir, a fund or a fitness score drop from its high, and how long did it take to return? This Stet package breaks a series into episodes of falling and climbing back, ranks them, and picks the best few separate rises or falls, by amount or by percentage.
 
 Add it to your project with `stet add PATH/TO/THIS/FOLDER local/falls`.
 
@@ -36,14 +36,53 @@ demo/main.stet is a longer program, with dates and decimals.
 | `series.episodes(:last(count))` | The same, below the high of the `count` items before each item. |
 | `falls.deepest_first(episodes)`, `falls.longest_first(episodes)` | Ranks episodes. Ties keep their order. For the top three, add `.first_items(3)`. |
 | `series.best_rises(limit)`, `series.best_falls(limit)` | Returns at most `limit` separate moves with the greatest total, in order. For no limit, pass `Int.max_value()`. |
+| `falls.deepest_first_by_percentage(episodes)` | Ranks episodes by percentage. Ties keep their order. |
+| `falls.sift_by_percentage(episodes, least_basis_points)` | Keeps the episodes that are at least that deep, in their order. For 10% or more, pass 1000. |
+| `series.best_rises_by_percentage(limit)`, `series.best_falls_by_percentage(limit)` | Returns at most `limit` separate moves that compound to the greatest gain or loss, in order. |
 
 - A **Point** has a `time`, a `value`, and the `index` of your item.
-- An **Episode** has the Points `peak`, `bottom` and `end`, and `is_open`. Its methods are `recovery()`, `regained_peak()`, `depth()`, `length()`, `time_to_bottom()` and `time_to_recover()`. An open episode ends at the last item, and its length is the time so far.
-- A **Move** has the Points `start` and `end`, and the methods `amount()` and `length()`.
+- An **Episode** has the Points `peak`, `bottom` and `end`, and `is_open`. Its methods are `recovery()`, `regained_peak()`, `depth()`, `basis_points()`, `length()`, `time_to_bottom()` and `time_to_recover()`. An open episode ends at the last item, and its length is the time so far.
+- A **Move** has the Points `start` and `end`, and the methods `amount()`, `basis_points()` and `length()`.
 
 An episode recovers at the first item that matches the high, and is above the episode's bottom. A recent high sinks as old items drop out, so against one, a recovery may be lower than the peak. `regained_peak()` tells you whether it got all the way back. The item just before always counts as recent, so a drop across a gap in your data is still a fall.
 
 If several choices of moves have the greatest total, you get the one with the fewest moves, then the earliest ends, and then the latest starts. With a limit of 1, the values 0, 5, 0, 5 give the rise from index 0 to 1, and 0, 5, 0, 6 give the one from 2 to 3.
+
+## Percentages
+In a growing fund, a mild recent dip can be a larger amount than an early crash. This report goes by percentage, so the crash comes first.
+
+```stet
+import local/falls { Series }
+
+fn percent(basis_points: i128?) -> Text {
+  reading = basis_points else return "no percentage"
+  "{reading / 100}.{Int(reading % 100).zero_pad(2)}%"
+}
+
+fn main() {
+  prices = [(2001, 100), (2002, 50), (2010, 1000), (2011, 950), (2019, 1200), (2020, 1020)]
+  fund = Series.of(prices, time: ((year, _)) => year, value: ((_, cents)) => cents)
+
+  // Prints "down 50.00% from 2001" and "down 15.00% from 2019".
+  large = falls.sift_by_percentage(fund.episodes(), 1000)  // Every fall of 10% or more.
+  for episode in falls.deepest_first_by_percentage(large) {
+    Console.print("down {percent(episode.basis_points())} from {episode.peak.time}")
+  }
+
+  // Prints "up 1900.00% from 2002 to 2010" and "up 26.32% from 2011 to 2019".
+  for rise in fund.best_rises_by_percentage(2) {
+    Console.print("up {percent(rise.basis_points())} from {rise.start.time} to {rise.end.time}")
+  }
+}
+```
+
+An episode's percentage is its depth over its peak's value, and a move's is its amount over its start's value. A fall to zero is 100%, and a fall below zero is more. `basis_points()` gives it as an i128, at 100 to a percent, rounded to the nearest with a half going up. That's only for showing. Ranking, sifting and choosing go by the exact percentage, so a fall of 9.999% reads 1000, but sifting at 1000 drops it.
+
+Moves compound, as money does. Multiply together each one's end value over its start value: the chosen rises make that as great as possible, and the chosen falls as small. Ties are settled as they are for amounts.
+
+**There's no percentage from a value of zero or less.** If the peak or the start has one, `basis_points()` is none. The four calls by percentage fail with `NoPercentage { index }`, which you can catch:
+- Ranking and sifting fail if any episode has no percentage. The index is that of the item at the peak of the first such episode given.
+- Choosing moves fails if any value in the series is zero or less, whatever the limit. The index is that of the first such item.
 
 ## Units
 Times and values are Ints, in any unit, so that ties and totals are exact. Depths, amounts and lengths come back in those units, as i128s, since the gap between two Ints may not fit in one. `Int(episode.depth())` converts one.
@@ -55,7 +94,7 @@ Times and values are Ints, in any unit, so that ties and totals are exact. Depth
 | A Decimal | `item.price.units` |
 | A float | `(item.score * 1000.0).round().to_int() else fail BadScore {}`, for three places. `Series.of` passes your failure on. |
 
-Finding episodes takes O(n) time. Rankings and moves take O(n log n), whatever the limit. On a million items, all of the calls together take less than a second.
+Finding and sifting episodes take O(n) time. Rankings and moves take O(n log n), whatever the limit. On a million items, each call takes well under a second, by amount or by percentage.
 
 ## What's proved
 For every series, against either kind of high:
@@ -68,6 +107,15 @@ For every series, against either kind of high:
 - No other choice of up to `limit` separate moves has a greater total. Of those with the same total, the one returned has the fewest moves, then the earliest ends, and then the latest starts.
 - Finding episodes, ranking them and choosing moves always return, and never panic, however large the limit, span or count.
 
+By percentage, for every series or list of episodes:
+- `basis_points()` is the exact percentage rounded to the nearest, with a half going up. It's none exactly when the peak or the start is zero or less.
+- A ranking has the same episodes that it was given, with the deepest by exact percentage first, and ties in their given order.
+- A sifting has exactly the episodes whose exact percentage is at least the size given, unchanged and in their given order.
+- Chosen moves keep the rules above: each starts before it ends, goes the right way and has no flat end, they're in order and share no item, and there are at most `limit`.
+- No other choice of up to `limit` separate moves compounds to a greater gain, or loss. Of those that compound to exactly as much, the one returned has the fewest moves, then the earliest ends, and then the latest starts.
+- Ranking and sifting are refused exactly when a peak is zero or less, and choosing exactly when any value is. `NoPercentage` names the first such peak or item.
+- These calls always end, and never panic, however large the values, the limit or the size.
+
 For `Series.of`:
 - The series has a point for each of your items, with its index, time and value.
 - If your two functions can read every item, the items are refused exactly when one goes back in time, and `OutOfOrder` names the first that does.
@@ -76,6 +124,6 @@ For `Series.of`:
 
 **Where the proofs stop.** Stet proves a generic function only for the functions that it's passed. So `Series.of` is proved for two pairs, in proved.stet, that can give any time and value, or fail, at any item. One pair reads them from the item, and the other keeps state, as a running total does. The proofs don't cover a panic or an endless loop in your own functions, or running out of memory. They rely on the claims of Stet's standard library, such as those of its sort.
 
-**Only tested:** that `episodes()` defaults to the all-time high, the wording of `OutOfOrder`, and speed. The tests also compare episodes, totals and ties among moves with slow, plain versions, on every series of up to six items with four levels, and on longer random ones.
+**Only tested:** that `episodes()` defaults to the all-time high, the wording of `OutOfOrder` and `NoPercentage`, what the two programs on this page print, and speed. The tests also compare episodes, totals, compounded totals and ties among moves with slow, plain versions, on every series of up to six items with four levels, and on longer random ones.
 
-**Checked at run time:** only that a limit is at least 0, and a span or a count at least 1, where your compiler can't prove it.
+**Checked at run time:** only that a limit or a size to sift by is at least 0, and a span or a count at least 1, where your compiler can't prove it.
