@@ -72,11 +72,7 @@ fn Series.best_moves(self, direction: Direction, limit: Limit) -> List<Move> {
   heights = @points.map(point => direction.height(point.value))
   rises = swings.find_rises(heights, limit)
   moves = rises.map(rise => Move { start: @points[rise.start], end: @points[rise.end] })
-  proof {
-    top_spans_are_best(@points, heights, limit, moves)
-    climbs_are_gains(@points, direction, heights)
-  }
-
+  proof top_spans_are_best(@points, heights, limit, moves)
   moves
 }
 

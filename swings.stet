@@ -1,4 +1,4 @@
-// Searches a list of heights for the few separate rises with the greatest total.
+// Searches a list of heights for the few separate rises with the greatest total, or product.
 //
 // The heights break down into nested swings. A rise may have dips inside it, and a dip may have
 // smaller rises inside it. Choosing a rise adds its size to the total, and so does choosing a dip,
@@ -97,7 +97,7 @@ fn SwingRatio.ranks_before(self, other: SwingRatio) -> Bool {
 
 // Returns the rises that the first `limit` swings make.
 fn choose_first(swings: [Swing], size: Size, limit: Limit, scale: ProofOnly<Scale>) -> List<Span> {
-  proved require size == scale.heights.size, size <= 1 << 48
+  proved require size == scale.heights.size
   proved require are_swings(scale.heights, swings), are_ranked(scale.heights, swings)
   proved require take_turns(scale.heights, swings), are_ceiling(scale.heights, swings)
   claim result.size <= limit and are_separate(result, size)

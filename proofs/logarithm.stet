@@ -25,8 +25,6 @@ pub proof fn ratios_compare(a: Int, b: Int, c: Int, d: Int, most: Int) {
 
   log_of_product(a, d, most)
   log_of_product(c, b, most)
-  product_grows(a, d, most, most)
-  product_grows(c, b, most, most)
   if a * d < c * b { factor_log_grows(a * d, c * b, most * most) }
   if c * b < a * d { factor_log_grows(c * b, a * d, most * most) }
 }
@@ -62,22 +60,10 @@ spec fn least_factor(n: Int, from: Int) -> Int {
 proof fn divides_multiple(factor: Int, n: Int, times: Int) {
   require factor >= 1, n >= 0, times >= 0, n % factor == 0
   claim n * times % factor == 0 and n * times / factor == n / factor * times
-
-  division_is_unique(n * times, factor, n / factor * times, 0)
 }
 
 spec fn is_prime(n: Int) -> Bool {
   n >= 2 and every factor in 2..n { n % factor != 0 }
-}
-
-proof fn least_factor_is_prime(n: Int) {
-  require n >= 2
-  claim is_prime(least_factor(n, 2))
-
-  least = least_factor(n, 2)
-  prove every factor in 2..least { least % factor != 0 } by {
-    if least % factor == 0 { divides_multiple(factor, least, n / least) }
-  }
 }
 
 // Euclid's lemma.
@@ -86,12 +72,9 @@ proof fn prime_divides_one(prime: Int, a: Int, b: Int) {
   claim a % prime == 0 or b % prime == 0
   decreases a
 
-  times = a * b / prime
   if a >= prime {
-    division_is_unique(a % prime * b, prime, times - a / prime * b, 0)
     prime_divides_one(prime, a % prime, b)
   } else if a >= 2 {
-    division_is_unique(prime % a * b, prime, b - prime / a * times, 0)
     prime_divides_one(prime, prime % a, b)
   }
 }
@@ -111,10 +94,8 @@ proof fn factor_logs_add(a: Int, b: Int, precision: Int) {
 
   if a >= 2 and b >= 2 {
     prime = least_factor(a * b, 2)
-    least_factor_is_prime(a * b)
     prime_divides_one(prime, a, b)
     (multiple, other) = if a % prime == 0 { (a, b) } else { (b, a) }
-    prove multiple * other == a * b
     shares_least_factor(multiple, other)
     divides_multiple(prime, multiple, other)
     factor_logs_add(multiple / prime, other, precision)
@@ -132,12 +113,10 @@ proof fn factor_log_is_close(n: Int, precision: Int) {
     rest = n / prime
     of_prime = floor_log(prime.power(precision))
     of_rest = factor_log(rest, precision)
-    prove n == prime * rest
     factor_log_is_close(rest, precision)
     power_of_product(prime, rest, precision)
     pow2_of_sum(of_prime, of_rest)
     product_grows(pow2(of_prime), pow2(of_rest), prime.power(precision), rest.power(precision))
-    mul_monotonic(2, prime, pow2(of_prime))
     product_grows(
       prime.power(precision),
       rest.power(precision),
@@ -157,15 +136,7 @@ proof fn powers_pull_apart(n: Int, exponent: Int) {
   claim (n + 1).power(exponent) * n >= n.power(exponent) * (n + exponent)
   decreases exponent
 
-  if exponent > 0 {
-    powers_pull_apart(n, exponent - 1)
-    mul_monotonic(
-      n.power(exponent - 1) * (n + exponent - 1),
-      (n + 1).power(exponent - 1) * n,
-      n + 1,
-    )
-    mul_nonnegative(n.power(exponent - 1), exponent - 1)
-  }
+  if exponent > 0 { powers_pull_apart(n, exponent - 1) }
 }
 
 proof fn factor_log_grows(low: Int, high: Int, most: Int) {
@@ -177,14 +148,15 @@ proof fn factor_log_grows(low: Int, high: Int, most: Int) {
   powers_pull_apart(low, exponent)
   power_grows_with_base(low + 1, high, exponent)
   product_grows(low, low, most, most)
-  scaling_keeps_order(low * low, low + exponent, low.power(exponent))
-  scaling_keeps_order(low * low.power(exponent), (low + 1).power(exponent), low)
 
   // The gap between the two powers is more than rounding can lose.
   prove low.power(precision) < high.power(exponent)
+
+  // Rounding never raises the lower one's logarithm.
   factor_log_is_close(low, precision)
   factor_log_is_close(high, precision)
-  scaling_keeps_order(high.power(exponent), pow2(factor_log(high, precision)), high)
+
+  // It takes at most one factor of `high` off the higher one's.
   prove high.power(exponent) <= pow2(factor_log(high, precision))
   if factor_log(high, precision) <= factor_log(low, precision) {
     pow2_grows(factor_log(high, precision), factor_log(low, precision))

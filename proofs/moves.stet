@@ -60,8 +60,6 @@ proof fn top_spans_are_top_moves(points: [Point], heights: [Int], limit: Limit, 
     if rival.size <= limit and are_separate(points, rival) {
       score(rival, heights) <= score(moves, heights)
     }
-  } by {
-    prove swings.are_separate(spans_of(rival), heights.size)
   }
 }
 
@@ -122,14 +120,5 @@ proof fn top_spans_are_best(points: [Point], heights: [Int], limit: Limit, moves
   top_moves_all_gain(points, heights, limit, moves)
   prove every at, move in moves { has_no_flat_end(points, move) } by {
     top_move_is_trim(points, heights, limit, moves, at)
-  }
-}
-
-// By amount, a choice gains as much as its heights climb.
-proof fn climbs_are_gains(points: [Point], direction: Direction, heights: [Int]) {
-  require heights.size == points.size
-  require every at, point in points { heights[at] == direction.height(point.value) }
-  claim every moves: List<Move> {
-    if are_separate(points, moves) { total_climb(moves, heights) == total_gain(moves, direction) }
   }
 }

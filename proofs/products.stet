@@ -24,7 +24,6 @@ proof fn logs_keep_order(points: [Point], direction: Direction, heights: [Int]) 
   spec logs = log_heights(points, direction)
   claim swings.have_same_order(heights, logs)
 
-  power_grows_with_exponent(Int.max_value(), 0, points.size)
   prove every i in 0..points.size {
     every j in 0..points.size { (heights[i] < heights[j]) == (logs[i] < logs[j]) }
   } by {
@@ -55,10 +54,6 @@ proof fn climb_is_log_of_product(points: [Point], direction: Direction, moves: [
     most = swings.largest_product(points.size)
     logarithm.log_of_product(product_of_ends(rest), last.end.value, most)
     logarithm.log_of_product(product_of_starts(rest), last.start.value, most)
-
-    most_of_rest = swings.largest_product(rest.size)
-    product_grows(product_of_ends(rest), last.end.value, most_of_rest, Int.max_value())
-    product_grows(product_of_starts(rest), last.start.value, most_of_rest, Int.max_value())
   }
 }
 
@@ -105,6 +100,8 @@ proof fn best_logs_compound_most(
     }
   } by {
     climbs_compare_as_products(points, direction, moves, rival)
+
+    // The same holds the other way around, so equal products have equal climbs.
     climbs_compare_as_products(points, direction, rival, moves)
   }
 }

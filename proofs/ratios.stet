@@ -33,7 +33,6 @@ proof fn extent_is_log_ratio(heights: [Int], values: [Int], logs: [Int], swing: 
   claim 1 <= low and low + swing.size <= most
   claim swing.extent(logs) == logarithm.log(low + swing.size, most) - logarithm.log(low, most)
 
-  power_grows_with_exponent(Int.max_value(), 0, values.size)
   logarithm.ratios_compare(values[swing.span.start], 1, values[swing.span.end], 1, most)
 }
 
