@@ -1,12 +1,16 @@
 # Notes
 
 ## Open questions about the spec
-None.
+1. Where is the bottom of an episode that's cut short at a period's end, if it fell further
+   afterward? The ticket moves only its end, which would leave the bottom outside the episode, against
+   rule 2. So the bottom moves too, to the lowest item up to the new end. For 100, 90, 50, 100, the
+   period 0 to 1 gives an episode that's 10 deep, and not 50. Is that what a report should show?
 
 ## Rules that must always hold
 1. Episodes never overlap, and no fall below the high is missed.
-2. An episode's bottom is its lowest item.
-3. An episode is marked open exactly when it hasn't recovered.
+2. An episode's bottom is its lowest item, even if the episode is cut short.
+3. An episode is marked open exactly when it hasn't recovered. In a period's report, that's by the
+   period's last item.
 4. A ranking has every episode once, with the deepest or longest first. Ties keep their given order.
 5. Each chosen rise or fall starts before it ends, none overlap, and there are no more than I asked for.
 6. No other choice of that many rises, or falls, has a greater total. By percentage, none compounds
@@ -18,6 +22,10 @@ None.
 9. Ranking and sifting go by the exact percentage, never a rounded one. A sifting drops only the
    episodes that are too shallow, and leaves the rest unchanged and in their given order.
 10. A value of zero or less never yields a made-up percentage, and never stops my program.
+11. A period's report has every episode that belongs to the period once, and no other. One belongs if
+    any of its items after its peak is in the period, and its recovery counts.
+12. No episode in a period's report ends after the period. One that ends within the period in the
+    whole series is the same in the report.
 
 ## Other rules
 - Against a recent high, a recovery is the first item that's as high as every recent one, and above
@@ -40,3 +48,9 @@ None.
   item at the peak of the first such episode given.
 - Choosing moves by percentage is refused if any value is zero or less, whatever the limit. The
   refusal names the first such item.
+- A period includes its first and last times, and any two are allowed. If it has no item, it has no
+  episodes, even in the middle of a fall.
+- A period's episodes are in order of time, and go by the whole history's high. One that began
+  earlier keeps its peak, and its bottom even if that's before the period.
+- An episode that runs on past a period is open, and ends at the period's last item. If several items
+  have that time, it's the last of them in the caller's list.
