@@ -6,7 +6,15 @@ pub module
 must only panic explicitly
 must terminate
 
-part highs, episodes, moves, percentages, compounding, proofs/moves, proofs/ties, proofs/products
+part highs
+part episodes
+part periods
+part moves
+part percentages
+part compounding
+part proofs/moves
+part proofs/ties
+part proofs/products
 
 // One of the caller's items. `index` is its position in the list that was given to `Series.of`.
 pub data Point { index: Size, time: Int, value: Int }

@@ -1,0 +1,124 @@
+import falls { Episode, High, Series }
+import ./helpers { all_lists, daily, random_walk, timed }
+
+const three_dips: [Int] = [100, 80, 100, 90, 110, 105, 110]
+const slow_climb: [Int] = [100, 70, 80, 90, 95, 100]
+const tied_times: [(Int, Int)] = [(10, 50), (20, 40), (20, 45), (30, 48), (40, 50)]
+const long_slide: [Int] = [100, 90, 80, 70, 60, 50, 70, 28, 30]
+
+// The positions of each episode's peak, bottom and end, and its state.
+fn outline(episodes: [Episode]) -> List<Text> {
+  episodes.map(episode => {
+    state = if episode.is_open { "open" } else { "recovered" }
+    "{episode.peak.index} {episode.bottom.index} {episode.end.index} {state}"
+  })
+}
+
+test "an episode belongs to a period by its recovery, but not by its peak" {
+  series = daily(three_dips)
+  expect outline(series.episodes_between(3, 4)) == ["2 3 4 recovered"]
+  expect outline(series.episodes_between(2, 4)) == ["0 1 2 recovered", "2 3 4 recovered"]
+  expect series.episodes_between(0, 0).is_empty()
+  expect series.episodes_between(0, 6).map(it => it.peak.index) == [0, 2, 4]
+}
+
+test "an episode that began before the period keeps its peak and its bottom" {
+  report = daily(slow_climb).episodes_between(3, 5)
+  expect outline(report) == ["0 1 5 recovered"]
+  expect report[0].depth() == 30 and report[0].basis_points() == 3000 and report[0].length() == 5
+}
+
+test "an episode that runs on past the period is cut short, and open" {
+  report = daily(slow_climb).episodes_between(2, 3)
+  expect outline(report) == ["0 1 3 open"]
+  expect report[0].depth() == 30 and report[0].length() == 3
+  expect report[0].recovery() is none and report[0].time_to_recover() is none
+  expect not report[0].regained_peak()
+}
+
+test "an episode that's cut short has its lowest item so far as its bottom" {
+  report = daily([100, 90, 50, 100]).episodes_between(0, 1)
+  expect outline(report) == ["0 1 1 open"]
+  expect report[0].depth() == 10 and report[0].time_to_bottom() == 1
+
+  // It's the first of equal lows, even if that's before the period.
+  expect outline(daily([100, 90, 80, 80, 85, 50]).episodes_between(3, 4)) == ["0 2 4 open"]
+}
+
+test "a period takes in every item at its first and last times" {
+  report = timed(tied_times).episodes_between(each(15, 20), each(20, 25))
+  expect outline(report) == ["0 1 2 open"] and report[0].length() == 10
+}
+
+test "a period with no item has no episodes, even in the middle of one" {
+  (first, last) = each((21, 29), (41, 50), (30, 20), (0, 9), (Int.max_value(), Int.min_value()))
+  expect timed(tied_times).episodes_between(first, last).is_empty()
+}
+
+test "a period's episodes go by either kind of high, and can be ranked and sifted" {
+  recent = daily(long_slide).episodes_between(6, 7, :last(2))
+  expect outline(recent) == ["0 5 6 recovered", "6 7 7 open"]
+  expect recent.map(it => it.basis_points()) == [5000, 6000]
+  expect outline(falls.sift_by_percentage(recent, 5500)) == ["6 7 7 open"]
+  expect falls.deepest_first_by_percentage(recent) == recent.reversed()
+
+  all_time = daily(long_slide).episodes_between(6, 7)
+  expect outline(all_time) == ["0 7 7 open"] and all_time[0].basis_points() == 7200
+}
+
+test "the widest period has the whole series' episodes" {
+  widest = timed([(Int.min_value(), 9), (Int.min_value(), 1), (Int.max_value(), 9)])
+  series = each(daily(three_dips), daily(slow_climb), timed(tied_times), daily(long_slide), widest)
+  high: High = each(High.all_time, :within(2), :last(2))
+  expect series.episodes_between(Int.min_value(), Int.max_value(), high) == series.episodes(high)
+}
+
+test "a period's default high reaches further than any span" {
+  series = timed([(Int.min_value(), 9), (-2, 1), (-1, 2), (0, 3)])
+  expect outline(series.episodes_between(0, 0)) == ["0 1 3 open"]
+}
+
+test "an empty series has no episodes in any period" (first: Int, last: Int, high: High) {
+  expect daily([]).episodes_between(first, last, high).is_empty()
+}
+
+// A slow version, which cuts nothing short. It finds the episodes as they'd have been found at the
+// period's end, before the later items were known.
+fn plain_report(series: Series, first: Int, last: Int, high: High) -> List<Episode> {
+  known = timed(series.points.filter(it => it.time <= last).map(it => (it.time, it.value)))
+  known.episodes(high).filter(
+    episode => known.points[episode.peak.index + 1..=episode.end.index].any(it => it.time >= first)
+  )
+}
+
+test "every period of every short series has the slow version's episodes" {
+  times = [0, 1, 1, 3, 4, 4]  // These have ties, and a gap.
+  high: High = each(High.all_time, :within(2), :last(1), :last(2))
+  for values in all_lists(each(0..=6), 3) {
+    series = timed(List.filled_by(values.size, at => (times[at], values[at])))
+    for first in -1..=5 {
+      for last in -1..=5 {
+        expect series.episodes_between(first, last, high) == plain_report(series, first, last, high)
+      }
+    }
+  }
+}
+
+test "any period has the slow version's episodes" (
+  items: List<(Int, Int)>,
+  first: Int,
+  last: Int,
+  high: High,
+) {
+  series = timed(items.sorted_by(item => item.0))
+  expect series.episodes_between(first, last, high) == plain_report(series, first, last, high)
+}
+
+test "each period of a long series has the slow version's episodes" {
+  series = random_walk(seed: each(0..10), size: 200)
+  high: High = each(High.all_time, :within(12), :last(12))
+  for first in 0..320 by 20 {
+    last = first + 19
+    expect series.episodes_between(first, last, high) == plain_report(series, first, last, high)
+  }
+}
