@@ -1,6 +1,6 @@
 // Runs every call on a million items, in shapes that would take a quadratic search hours, and
 // prints how long each shape took.
-import falls { Series }
+import falls { High, Series }
 import random
 
 const size = 1_000_000
@@ -66,6 +66,19 @@ fn check_percentages(values: [Int]) {
   if kept != ranked.first_items(kept.size) { panic("a deeper episode was dropped") }
 }
 
+fn check_periods(values: [Int]) {
+  times = List.filled_by(size, at => Int(at))
+  series = Series.of(times, at => at, at => values[at])
+
+  // This period stops an item early, so an episode that's cut short has the most to look through.
+  earlier = Series.of(times[..size - 1], at => at, at => values[at])
+  for high in [High.all_time, :within(size / 10), :last(1)] {
+    if series.episodes_between(0, size - 2, high) != earlier.episodes(high) {
+      panic("a later item changed the report")
+    }
+  }
+}
+
 fn main() {
   for shape in Shape.all {
     start = Clock.monotonic()
@@ -75,5 +88,9 @@ fn main() {
     halfway = Clock.monotonic()
     check_percentages(values_of(shape))
     Console.print("{shape.name}, by percentage: {Clock.monotonic() - halfway}")
+
+    periods_start = Clock.monotonic()
+    check_periods(values_of(shape))
+    Console.print("{shape.name}, by period: {Clock.monotonic() - periods_start}")
   }
 }
