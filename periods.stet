@@ -11,27 +11,126 @@ pub fn Series.episodes_between(
   last: Int,
   high: High = :all_time,
 ) -> List<Episode> {
+  spec belonging = @episodes(high).filter(episode => belongs(@points, episode, first, last))
+
+  claim never panics
+  claim terminates
+
+  // Each episode that belongs is reported once, in its order, and no other is. It's the same as in
+  // the whole series, unless it runs on past the period.
+  claim result.size == belonging.size and every at, whole in belonging {
+    if whole.end.time <= last {
+      result[at] == whole
+    } else {
+      is_last_by(@points, last, result[at].end.index)
+        and is_cut_short(@points, whole, result[at].end.index, result[at])
+    }
+  }
+
+  // Nothing from after the period shows in the report.
+  claim every episode in result {
+    episode.peak.time <= episode.bottom.time <= episode.end.time
+      and first <= episode.end.time <= last
+  }
+
+  // Cutting an episode short leaves it with its lowest item as its bottom, and open only if none of
+  // its items is a recovery.
+  claim every episode in result {
+    episode.peak.index < episode.bottom.index <= episode.end.index
+      and is_first_lowest(@points, episode.peak.index, episode.end.index, episode.bottom)
+      and episode.is_open == every at in episode.peak.index + 1..episode.end.index + 1 {
+        not is_recovery(@points, high, episode.peak.index, at)
+      }
+  }
+
+  // Every episode has some depth, and an open one hasn't regained its peak.
+  claim every episode in result {
+    episode.depth() > 0 and not (episode.is_open and episode.regained_peak())
+  }
+
+  // Episodes never overlap, and no fall in the period is missed.
+  claim every later in 0..result.size {
+    every earlier in 0..later { result[earlier].end.index <= result[later].peak.index }
+  }
+
+  claim every at, point in @points {
+    if first <= point.time <= last { is_at_high(@points, high, at) or is_covered(result, at) }
+  }
+
   // The period's items are those in start..stop.
   start = @points.partition_point(point => point.time < first)
   stop = @points.partition_point(point => point.time <= last)
-  if start >= stop { return [] }
+  prove every at, point in @points { (point.time < first) == (at < start) }
+  prove every at, point in @points { (point.time <= last) == (at < stop) }
+  if start >= stop {
+    proof filter_none(@episodes(high), episode => belongs(@points, episode, first, last))
+    return []
+  }
 
-  @episodes(high)
-    .filter(episode => episode.peak.index + 1 < stop and episode.end.index >= start)
-    .map(episode => @as_of(episode, stop - 1))
+  episodes = @episodes(high)
+  kept = episodes.filter(episode => episode.peak.index + 1 < stop and episode.end.index >= start)
+  prove every episode in episodes {
+    belongs(@points, episode, first, last)
+      == (episode.peak.index + 1 < stop and episode.end.index >= start)
+  } by {
+    spec at = max(episode.peak.index + 1, start)
+    prove if at < stop { first <= @points[at].time <= last }
+  }
+
+  proof filter_same(
+    episodes,
+    episode => belongs(@points, episode, first, last),
+    episode => episode.peak.index + 1 < stop and episode.end.index >= start,
+  )
+  prove kept == belonging
+  kept.map(episode => @as_of(episode, stop - 1))
 }
 
 // The episode as it stood at the item `at`.
 fn Series.as_of(self, episode: Episode, at: Size) -> Episode {
   require episode.peak.index < at < @points.size
+  claim if episode.end.index <= at {
+    result == episode
+  } else {
+    is_cut_short(@points, episode, at, result)
+  }
 
   if episode.end.index <= at { return episode }
 
   // It may have fallen further since, and a bottom has to be one of its own items.
   var bottom = @points[episode.peak.index + 1]
-  for point in @points[episode.peak.index + 1..=at] {
-    if point.value < bottom.value { bottom = point }
+  for i in episode.peak.index + 2..at + 1 {
+    invariant episode.peak.index < bottom.index < i and bottom == @points[bottom.index]
+    invariant is_first_lowest(@points, episode.peak.index + 1, i - 1, bottom)
+
+    if @points[i].value < bottom.value { bottom = @points[i] }
   }
 
   Episode { peak: episode.peak, bottom, end: @points[at], is_open: true }
+}
+
+// The claims above are written in terms of these definitions, which are never compiled.
+
+// One of the episode's items after its peak is in the period.
+pub spec fn belongs(points: [Point], episode: Episode, first: Int, last: Int) -> Bool {
+  any at, point in points {
+    episode.peak.index < at <= episode.end.index and first <= point.time <= last
+  }
+}
+
+// The item is the last one that's no later than `time`.
+pub spec fn is_last_by(points: [Point], time: Int, item: Int) -> Bool {
+  every at, point in points { (point.time <= time) == (at <= item) }
+}
+
+// `cut` has the peak of `whole`, ends at the item `at`, and is open. Its bottom is the first of its
+// lowest items.
+pub spec fn is_cut_short(points: [Point], whole: Episode, at: Int, cut: Episode) -> Bool {
+  Episode { peak, bottom, end, is_open } = cut
+  peak == whole.peak
+    and is_open
+    and peak.index < bottom.index <= at < points.size
+    and bottom == points[bottom.index]
+    and end == points[at]
+    and is_first_lowest(points, peak.index + 1, at, bottom)
 }

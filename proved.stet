@@ -1,6 +1,6 @@
 // This file is only here for its proofs, and the package's users can't import it.
 
-import ./falls { Episode, NoPercentage, Series }
+import ./falls { Episode, High, NoPercentage, Series }
 
 pub data Item { time: Int?, value: Int? }
 pub data Unreadable { item: Item }
@@ -84,4 +84,11 @@ pub fn pass_any_size(episodes: [Episode], basis_points: i128) {
   claim never panics
 
   if basis_points >= 0 { _ = falls.sift_by_percentage(episodes, basis_points) }
+}
+
+// Any two times make a period, in either order.
+pub fn pass_any_period(series: Series, first: Int, last: Int, high: High) {
+  claim never panics
+
+  _ = series.episodes_between(first, last, high)
 }
