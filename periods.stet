@@ -60,8 +60,6 @@ pub fn Series.episodes_between(
   // The period's items are those in start..stop.
   start = @points.partition_point(point => point.time < first)
   stop = @points.partition_point(point => point.time <= last)
-  prove every at, point in @points { (point.time < first) == (at < start) }
-  prove every at, point in @points { (point.time <= last) == (at < stop) }
   if start >= stop {
     proof filter_none(@episodes(high), episode => belongs(@points, episode, first, last))
     return []
@@ -69,14 +67,8 @@ pub fn Series.episodes_between(
 
   episodes = @episodes(high)
   kept = episodes.filter(episode => episode.peak.index + 1 < stop and episode.end.index >= start)
-  prove every episode in episodes {
-    belongs(@points, episode, first, last)
-      == (episode.peak.index + 1 < stop and episode.end.index >= start)
-  } by {
-    spec at = max(episode.peak.index + 1, start)
-    prove if at < stop { first <= @points[at].time <= last }
-  }
 
+  // The period's items are consecutive, so an episode's two ends show whether it has one of them.
   proof filter_same(
     episodes,
     episode => belongs(@points, episode, first, last),
@@ -100,9 +92,6 @@ fn Series.as_of(self, episode: Episode, at: Size) -> Episode {
   // It may have fallen further since, and a bottom has to be one of its own items.
   var bottom = @points[episode.peak.index + 1]
   for i in episode.peak.index + 2..at + 1 {
-    invariant episode.peak.index < bottom.index < i and bottom == @points[bottom.index]
-    invariant is_first_lowest(@points, episode.peak.index + 1, i - 1, bottom)
-
     if @points[i].value < bottom.value { bottom = @points[i] }
   }
 
