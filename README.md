@@ -34,6 +34,7 @@ demo/main.stet is a longer program, with dates and decimals.
 | `series.episodes()` | Returns the episodes below the all-time high, in order. |
 | `series.episodes(:within(span))` | The same, below the high of the items that are at most `span` older than each item. |
 | `series.episodes(:last(count))` | The same, below the high of the `count` items before each item. |
+| `series.episodes_between(first, last)` | Returns the episodes of the period from time `first` to time `last`, in order. For a recent high, add `:within(span)` or `:last(count)`. |
 | `falls.deepest_first(episodes)`, `falls.longest_first(episodes)` | Ranks episodes. Ties keep their order. For the top three, add `.first_items(3)`. |
 | `series.best_rises(limit)`, `series.best_falls(limit)` | Returns at most `limit` separate moves with the greatest total, in order. For no limit, pass `Int.max_value()`. |
 | `falls.deepest_first_by_percentage(episodes)` | Ranks episodes by percentage. Ties keep their order. |
@@ -41,7 +42,7 @@ demo/main.stet is a longer program, with dates and decimals.
 | `series.best_rises_by_percentage(limit)`, `series.best_falls_by_percentage(limit)` | Returns at most `limit` separate moves that compound to the greatest gain or loss, in order. |
 
 - A **Point** has a `time`, a `value`, and the `index` of your item.
-- An **Episode** has the Points `peak`, `bottom` and `end`, and `is_open`. Its methods are `recovery()`, `regained_peak()`, `depth()`, `basis_points()`, `length()`, `time_to_bottom()` and `time_to_recover()`. An open episode ends at the last item, and its length is the time so far.
+- An **Episode** has the Points `peak`, `bottom` and `end`, and `is_open`. Its methods are `recovery()`, `regained_peak()`, `depth()`, `basis_points()`, `length()`, `time_to_bottom()` and `time_to_recover()`. An open episode ends at the last item of the series or the period, and its length is the time so far.
 - A **Move** has the Points `start` and `end`, and the methods `amount()`, `basis_points()` and `length()`.
 
 An episode recovers at the first item that matches the high, and is above the episode's bottom. A recent high sinks as old items drop out, so against one, a recovery may be lower than the peak. `regained_peak()` tells you whether it got all the way back. The item just before always counts as recent, so a drop across a gap in your data is still a fall.
@@ -84,6 +85,53 @@ Moves compound, as money does. Multiply together each one's end value over its s
 - Ranking and sifting fail if any episode has no percentage. The index is that of the item at the peak of the first such episode given.
 - Choosing moves fails if any value in the series is zero or less, whatever the limit. The index is that of the first such item.
 
+## A year's report
+Ask the whole series for the year's episodes. A new series of just that year's items would forget the earlier high, and here would hide that 2025 began 20% below it.
+
+```stet
+import local/falls { Series }
+import time { Date }
+
+data Price { date: Date, cents: Int }
+
+fn date(year: Int, month: Int, day: Int) -> Date {
+  Date.of(year, month, day) else panic("that's a date")
+}
+
+fn day_number(of: Date) -> Int { time.days_between(date(2024, 1, 1), of) }
+
+fn main() {
+  prices = [
+    Price { date: date(2024, 6, 28), cents: 100 },
+    Price { date: date(2024, 12, 31), cents: 70 },
+    Price { date: date(2025, 1, 2), cents: 80 },
+    Price { date: date(2025, 6, 30), cents: 110 },
+    Price { date: date(2025, 12, 31), cents: 99 },
+    Price { date: date(2026, 3, 31), cents: 60 },
+    Price { date: date(2026, 9, 30), cents: 115 },
+  ]
+
+  fund = Series.of(prices, time: price => day_number(price.date), value: price => price.cents)
+
+  // Prints "down 30 from 2024-06-28, back on 2025-06-30".
+  // Prints "down 11 from 2025-06-30, open on 2025-12-31".
+  year = fund.episodes_between(day_number(date(2025, 1, 1)), day_number(date(2025, 12, 31)))
+  for episode in year {
+    state = if episode.is_open { "open" } else { "back" }
+    peak = prices[episode.peak.index]
+    end = prices[episode.end.index]
+    Console.print("down {episode.depth()} from {peak.date}, {state} on {end.date}")
+  }
+}
+```
+
+A period includes its first and last times, which are in the series' unit. An episode belongs to it if any of its items after the peak is in it, and the recovery counts as one.
+- One that began earlier keeps its real peak, and its bottom may be before the period too.
+- One that runs on past the period is cut short. It's open, it ends at the period's last item, and its bottom is its lowest item up to there. So above, the fall to 60 in 2026 isn't in the report for 2025.
+- The others are just as they are in the whole series.
+
+Any two times are allowed. A period with no item in it, or whose first time is after its last, has no episodes. You can measure, rank and sift a period's episodes like any others.
+
 ## Units
 Times and values are Ints, in any unit, so that ties and totals are exact. Depths, amounts and lengths come back in those units, as i128s, since the gap between two Ints may not fit in one. `Int(episode.depth())` converts one.
 
@@ -94,7 +142,7 @@ Times and values are Ints, in any unit, so that ties and totals are exact. Depth
 | A Decimal | `item.price.units` |
 | A float | `(item.score * 1000.0).round().to_int() else fail BadScore {}`, for three places. `Series.of` passes your failure on. |
 
-Finding and sifting episodes take O(n) time. Rankings and moves take O(n log n), whatever the limit. On a million items, each call takes well under a second, by amount or by percentage.
+Finding and sifting episodes take O(n) time. So does a period's report, where n counts the whole series. Rankings and moves take O(n log n), whatever the limit. On a million items, each call takes well under a second, by amount or by percentage.
 
 ## What's proved
 For every series, against either kind of high:
@@ -116,6 +164,14 @@ By percentage, for every series or list of episodes:
 - Ranking and sifting are refused exactly when a peak is zero or less, and choosing exactly when any value is. `NoPercentage` names the first such peak or item.
 - These calls always end, and never panic, however large the values, the limit or the size.
 
+For a period's report, with any series, any two times and either kind of high:
+- It has each of the whole series' episodes that belongs to the period once, in order, and no other. So a period with no item has none.
+- One that doesn't run on past the period is exactly as it is in the whole series. One that does keeps its peak, is open, and ends at the period's last item.
+- Every episode in it ends within the period, and has no peak or bottom after that.
+- Cut short or not, an episode's bottom is its lowest item, and the first if there's a tie. Its depth is above zero. It's open exactly when none of its items is a recovery, and then it hasn't regained its peak.
+- Its episodes never overlap, and every item of the period that's below the high is in one.
+- The call always returns, and never panics.
+
 For `Series.of`:
 - The series has a point for each of your items, with its index, time and value.
 - If your two functions can read every item, the items are refused exactly when one goes back in time, and `OutOfOrder` names the first that does.
@@ -124,6 +180,6 @@ For `Series.of`:
 
 **Where the proofs stop.** Stet proves a generic function only for the functions that it's passed. So `Series.of` is proved for two pairs, in proved.stet, that can give any time and value, or fail, at any item. One pair reads them from the item, and the other keeps state, as a running total does. The proofs don't cover a panic or an endless loop in your own functions, or running out of memory. They rely on the claims of Stet's standard library, such as those of its sort.
 
-**Only tested:** that `episodes()` defaults to the all-time high, the wording of `OutOfOrder` and `NoPercentage`, what the two programs on this page print, and speed. The tests also compare episodes, totals, compounded totals and ties among moves with slow, plain versions, on every series of up to six items with four levels, and on longer random ones.
+**Only tested:** that `episodes` and `episodes_between` default to the all-time high, the wording of `OutOfOrder` and `NoPercentage`, what the three programs on this page print, and speed. The tests also compare episodes, totals, compounded totals and ties among moves with slow, plain versions, on every series of up to six items with four levels, and on longer random ones. They compare a period's report with the episodes found when the later items are left out, on short series and on longer random ones.
 
 **Checked at run time:** only that a limit or a size to sift by is at least 0, and a span or a count at least 1, where your compiler can't prove it.

@@ -1,5 +1,5 @@
 #!/bin/sh
-# Runs both of README.md's programs in a caller's project. Each has to print what its comments say.
+# Runs each of README.md's programs in a caller's project. Each has to print what its comments say.
 set -eu
 package=$PWD
 project=$(mktemp -d)
@@ -9,7 +9,7 @@ stet new user tool empty > /dev/null
 cd user
 stet add "$package" local/falls > /dev/null
 
-for number in 1 2; do
+for number in 1 2 3; do
   awk -v wanted="$number" '/^```$/ { inside = 0 } inside; /^```stet$/ { inside = ++seen == wanted }' \
     "$package/README.md" > src/main.stet
   grep '// Prints' src/main.stet | grep -o '"[^"]*"' | tr -d '"' > expected.txt
