@@ -145,11 +145,12 @@ Times and values are Ints, in any unit, so that ties and totals are exact. Depth
 Finding and sifting episodes take O(n) time. So does a period's report, where n counts the whole series. Rankings and moves take O(n log n), whatever the limit. On a million items, each call takes well under a second, by amount or by percentage.
 
 ## What's proved
-For every series, against either kind of high:
+For every series, against the all-time high or a recent one:
 - Episodes are in order and never overlap, though one's recovery may be the next one's peak. Every item that's below the high is in one.
 - An episode's peak is the last item at the high before a fall. Its bottom is its lowest item, and the first if there's a tie.
-- An episode ends at its first recovery, and is marked open exactly when it has none. It never goes on once the series is back at its peak.
-- Each method of Episode and Move gives the exact answer for its points, and never panics. An episode's depth is above zero, and none of its durations is negative. `regained_peak()` is true exactly when one of the episode's items after the peak is at least as high.
+- An episode ends at its first recovery, and is marked open exactly when it has none. It never goes on once the series is back at its peak, but against a recent high it may recover below that.
+- Depths, amounts and durations are exact, and no method of Episode or Move panics. An episode's depth is above zero, and none of its durations is negative.
+- `regained_peak()` is true exactly when one of the episode's items after the peak is at least as high.
 - A ranking has the same episodes that it was given, with the deepest or longest first. Ties stay in the order that they were given in, so you can rank by length and then by depth.
 - Each chosen rise or fall starts before it ends, goes the right way and has no flat stretch at either end. No two overlap or share an item, and there are at most `limit`.
 - No other choice of up to `limit` separate moves has a greater total. Of those with the same total, the one returned has the fewest moves, then the earliest ends, and then the latest starts.
@@ -165,11 +166,11 @@ By percentage, for every series or list of episodes:
 - These calls always end, and never panic, however large the values, the limit or the size.
 
 For a period's report, with any series, any two times and either kind of high:
-- It has each of the whole series' episodes that belongs to the period once, in order, and no other. So a period with no item has none.
-- One that doesn't run on past the period is exactly as it is in the whole series. One that does keeps its peak, is open, and ends at the period's last item.
-- Every episode in it ends within the period, and has no peak or bottom after that.
+- Each episode that belongs to the period is reported once, in order, and no other is. So a period with no item has none.
+- An episode that doesn't run on past the period is exactly as it is in the whole series. One that does keeps its peak, is open, and ends at the period's last item.
+- Every reported episode ends within the period, and has no peak or bottom after that.
 - Cut short or not, an episode's bottom is its lowest item, and the first if there's a tie. Its depth is above zero. It's open exactly when none of its items is a recovery, and then it hasn't regained its peak.
-- Its episodes never overlap, and every item of the period that's below the high is in one.
+- The reported episodes never overlap, and every item of the period that's below the high is in one.
 - The call always returns, and never panics.
 
 For `Series.of`:
@@ -178,8 +179,11 @@ For `Series.of`:
 - If one of them fails, you get its failure for the first item that can't be read, unless an earlier item is out of order.
 - It always ends, and never panics.
 
-**Where the proofs stop.** Stet proves a generic function only for the functions that it's passed. So `Series.of` is proved for two pairs, in proved.stet, that can give any time and value, or fail, at any item. One pair reads them from the item, and the other keeps state, as a running total does. The proofs don't cover a panic or an endless loop in your own functions, or running out of memory. They rely on the claims of Stet's standard library, such as those of its sort.
+**Where the proofs stop.**
+- `Series.of` is proved with stand-ins for your two functions, in proved.stet. They can give any time and value, or fail, at any item. A panic or an endless loop in your own functions isn't covered.
+- If your functions keep state, as a running total does, it's proved whether `Series.of` succeeds, and what's in the series. Which failure you get, and which item it names, is then neither proved nor tested.
+- All the proofs assume that memory doesn't run out. They rely on the claims of Stet's standard library, such as those of its sort.
 
 **Only tested:** that `episodes` and `episodes_between` default to the all-time high, the wording of `OutOfOrder` and `NoPercentage`, what the three programs on this page print, and speed. The tests also compare episodes, totals, compounded totals and ties among moves with slow, plain versions, on every series of up to six items with four levels, and on longer random ones. They compare a period's report with the episodes found when the later items are left out, on short series and on longer random ones.
 
-**Checked at run time:** only that a limit or a size to sift by is at least 0, and a span or a count at least 1, where your compiler can't prove it.
+**Checked at run time:** only that a limit or a size to sift by is at least 0, and a span or a count at least 1. A smaller one panics, so check any that comes from your program's input.
