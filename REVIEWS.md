@@ -37,3 +37,43 @@ README.md called it proved that `Series.of` names the first item that's out of o
 caller's functions keep state. A copy that was changed to name the wrong item for such a function
 still passed `stet prove` and `stet test`. Nor does a claim say which of its own failures such a
 function's caller gets. The committed code got both right when tried by hand.
+
+## 2027-01-08, second review, at fa4228f
+**No bug was found.**
+
+### What was tried
+These are things that the first review left out. The callers were in a separate project.
+- **Longer series.** 400 series of 33 to 4,000 items, against an independent model with exact
+  fractions, which also settles ties. That covered finding, reporting, ranking, sifting and choosing.
+  The shapes included funds, seasons, equal ratios, and values near 2^53 and the extreme Ints. All
+  agreed.
+- **A known answer at full size.** A million items with 500,000 teeth of only seven heights. The best
+  123,456 rises and falls were the expected ones, by amount and by percentage, and every ranking kept
+  its ties in order.
+- **Other targets.** Both of those gave the same answers in a caller built as JavaScript or as Wasm.
+- **Values that the package didn't make.** A caller can't build or edit a Series, or give one a JSON
+  form. Episodes and moves come back from JSON unchanged, and a span of 0 in JSON is refused.
+  Hand-built episodes with extreme values, or a bottom above the peak, are measured, ranked and sifted
+  exactly.
+- **Cost.** On six shapes of a million items, making the series and one call took at most 0.11 s
+  natively, and the program used 130 MB. Repeated reports and JavaScript are slower, as below.
+- **One series inside another,** and two functions that fail with different types. Each failure was
+  passed on.
+
+### For the owner to decide
+These follow on from the four above. None gives a wrong answer.
+
+5. **Many short reports on a long series take minutes.** Each report costs as much as the whole
+   series, however short its period. On 30 years of readings 15 minutes apart (1,051,872 items), the
+   first day's report took 23 ms. A report for each year took 0.5 s in all, for every 30 days 6 s, and
+   for each day 259 s. README.md gives that cost, and each call meets the ticket's limit, so it isn't
+   counted as a bug. But a caller can't find the episodes once and then ask them for many periods.
+   If daily reports matter, that's worth a ticket.
+6. **README.md's "well under a second" doesn't hold in a JavaScript build.** On a million items with
+   values near 2^62, making the series and choosing falls by percentage took 3.3 s. With values up to
+   1,000 it took 1.1 s. As Wasm, nothing took more than 0.23 s.
+7. **An `OutOfOrder` may be about another list.** Take two days, each valued by making a series of its
+   own readings, where the second day's are at times 0, 1, 2, 0. The outer `Series.of` fails with "the
+   item at index 3 is earlier than the one before it", though there are only two days, and they're in
+   order. That's the inner failure passed on, as README.md says. The compiler refuses to catch it
+   directly around the call, but allows it one function up, where using the index on the days panics.
