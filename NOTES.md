@@ -1,14 +1,12 @@
 # Notes
 
 ## Open questions about the spec
-1. Where is the bottom of an episode that's cut short at a period's end, if it fell further
-   afterward? The ticket moves only its end, which would leave the bottom outside the episode, against
-   rule 2. So the bottom moves too, to the lowest item up to the new end. For 100, 90, 50, 100, the
-   period 0 to 1 gives an episode that's 10 deep, and not 50. Is that what a report should show?
+None.
 
 ## Rules that must always hold
 1. Episodes never overlap, and no fall below the high is missed.
-2. An episode's bottom is its lowest item, even if the episode is cut short.
+2. An episode's bottom is its lowest item, and the first of equals. If the episode is cut short,
+   that's among its items up to the cut.
 3. An episode is marked open exactly when it hasn't recovered. In a period's report, that's by the
    period's last item.
 4. A ranking has every episode once, with the deepest or longest first. Ties keep their given order.
@@ -26,6 +24,10 @@
     any of its items after its peak is in the period, and its recovery counts.
 12. No episode in a period's report ends after the period. One that ends within the period in the
     whole series is the same in the report.
+13. A period's report is the same whether I ask for it alone or among many, whatever else I ask for
+    and in whatever order.
+14. A refusal of my items as out of order names the first that goes back in time, and a failure of my
+    own comes from the first item that I can't read, even if I keep state as I read.
 
 ## Other rules
 - Against a recent high, a recovery is the first item that's as high as every recent one, and above
