@@ -1,0 +1,84 @@
+// Reports each day of 30 years of readings, 15 minutes apart. All the days together have to take no
+// more than two seconds.
+import falls { Episode, High, Series }
+
+const per_day = 96
+const day_count = 10_957
+const size = per_day * day_count
+const time_limit = 2s
+
+fn series_of(value: fn(Int) -> Int) -> Series {
+  Series.of(List.filled_by(size, at => Int(at)), at => at, value) catch e { panic("{e}") }
+}
+
+fn last_item(day: Int) -> Int { day * per_day + per_day - 1 }
+
+// Asks for the days in the order given, and returns each day's report at that day's number.
+fn daily_reports(series: Series, high: High, days: [Int]) -> List<List<Episode>> {
+  start = Clock.monotonic()
+  var reports = List.filled(day_count, List<Episode>())
+  for day in days {
+    reports[day] = series.episodes_between(day * per_day, last_item(day), high)
+    if Clock.monotonic() - start > time_limit { panic("the reports took too long") }
+  }
+
+  reports
+}
+
+fn every_day() -> List<Int> { List.filled_by(day_count, day => Int(day)) }
+
+// The positions of each episode's peak, bottom and end, and whether it's open.
+fn outline(report: [Episode]) -> List<(Int, Int, Int, Bool)> {
+  report.map(it => (Int(it.peak.index), Int(it.bottom.index), Int(it.end.index), it.is_open))
+}
+
+fn check_one_long_fall() {
+  series = series_of(at => 2_000_000 - at)
+  for high in [High.all_time, :last(2), :within(96)] {
+    for days in [every_day(), every_day().reversed()] {
+      for day, report in daily_reports(series, high, days) {
+        if outline(report) != [(0, last_item(day), last_item(day), true)] {
+          panic("day {day} of the long fall is wrong")
+        }
+      }
+    }
+  }
+}
+
+fn check_sawtooth() {
+  reports = daily_reports(series_of(at => 100 - at % 2 * 10), :all_time, every_day())
+  for day, report in reports {
+    first_recovery = if day == 0 { 2 } else { day * per_day }
+    is_right = report.size == (if day == 0 { 48 } else { 49 })
+      and report[0].recovery()?.index == first_recovery
+      and report.find_where(episode => episode.is_open) == report.size - 1
+    if not is_right { panic("day {day} of the sawtooth is wrong") }
+  }
+
+  if reports.sum(report => Int(report.size)) != 536_892 { panic("the sawtooth's total is wrong") }
+}
+
+fn check_early_bottom() {
+  series = series_of(at => match at {
+    0 => 100
+    1 => 10
+    else => 50
+  })
+
+  for day, report in daily_reports(series, :all_time, every_day()) {
+    if outline(report) != [(0, 1, last_item(day), true)] or report[0].depth() != 90 {
+      panic("day {day} after the early bottom is wrong")
+    }
+  }
+
+  recent = daily_reports(series, :last(2), every_day())
+  if outline(recent[0]) != [(0, 1, 3, false)] or recent[1..].any(report => not report.is_empty()) {
+    panic("the early bottom is wrong against a recent high")
+  }
+}
+
+fn main() {
+  check_one_long_fall()
+  check_sawtooth()
+  check_early_bottom()
+}
