@@ -6,9 +6,12 @@ pub module
 must only panic explicitly
 must terminate
 
+import cost
+
 part highs
 part episodes
 part periods
+part history
 part moves
 part percentages
 part compounding

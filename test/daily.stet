@@ -1,6 +1,7 @@
 // Reports each day of 30 years of readings, 15 minutes apart. All the days together have to take no
 // more than two seconds.
 import falls { Episode, High, Series }
+import random
 
 const per_day = 96
 const day_count = 10_957
@@ -16,9 +17,10 @@ fn last_item(day: Int) -> Int { day * per_day + per_day - 1 }
 // Asks for the days in the order given, and returns each day's report at that day's number.
 fn daily_reports(series: Series, high: High, days: [Int]) -> List<List<Episode>> {
   start = Clock.monotonic()
+  history = series.history(high)
   var reports = List.filled(day_count, List<Episode>())
   for day in days {
-    reports[day] = series.episodes_between(day * per_day, last_item(day), high)
+    reports[day] = history.episodes_between(day * per_day, last_item(day))
     if Clock.monotonic() - start > time_limit { panic("the reports took too long") }
   }
 
@@ -38,7 +40,7 @@ fn check_one_long_fall() {
     for days in [every_day(), every_day().reversed()] {
       for day, report in daily_reports(series, high, days) {
         if outline(report) != [(0, last_item(day), last_item(day), true)] {
-          panic("day {day} of the long fall is wrong")
+          panic("a day of the long fall is wrong")
         }
       }
     }
@@ -52,7 +54,7 @@ fn check_sawtooth() {
     is_right = report.size == (if day == 0 { 48 } else { 49 })
       and report[0].recovery()?.index == first_recovery
       and report.find_where(episode => episode.is_open) == report.size - 1
-    if not is_right { panic("day {day} of the sawtooth is wrong") }
+    if not is_right { panic("a day of the sawtooth is wrong") }
   }
 
   if reports.sum(report => Int(report.size)) != 536_892 { panic("the sawtooth's total is wrong") }
@@ -67,7 +69,7 @@ fn check_early_bottom() {
 
   for day, report in daily_reports(series, :all_time, every_day()) {
     if outline(report) != [(0, 1, last_item(day), true)] or report[0].depth() != 90 {
-      panic("day {day} after the early bottom is wrong")
+      panic("a day after the early bottom is wrong")
     }
   }
 
@@ -77,8 +79,30 @@ fn check_early_bottom() {
   }
 }
 
+// Each step is up to 4 either way, plus the drift. With a drift, there are many short episodes or
+// one long one. The days come in any order, and some of them twice.
+fn check_wandering(drift: Int) {
+  var rng = random.new(1), level = 0
+  series = series_of(_ => {
+    level += rng.below(9) - 4 + drift
+    level
+  })
+
+  var days = every_day() + every_day().first_items(1000)
+  rng.shuffle(edit days)
+  for high in [High.all_time, :last(2), :within(30 * per_day)] {
+    reports = daily_reports(series, high, days)
+    for day in days.first_items(3) {
+      if reports[day] != series.episodes_between(day * per_day, last_item(day), high) {
+        panic("a day's report is different alone")
+      }
+    }
+  }
+}
+
 fn main() {
   check_one_long_fall()
   check_sawtooth()
   check_early_bottom()
+  for drift in [-1, 0, 1] { check_wandering(drift) }
 }

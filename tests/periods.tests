@@ -76,10 +76,23 @@ test "the widest period has the whole series' episodes" {
 test "a period's default high reaches further than any span" {
   series = timed([(Int.min_value(), 9), (-2, 1), (-1, 2), (0, 3)])
   expect outline(series.episodes_between(0, 0)) == ["0 1 3 open"]
+  expect outline(series.history().episodes_between(0, 0)) == ["0 1 3 open"]
 }
 
 test "an empty series has no episodes in any period" (first: Int, last: Int, high: High) {
   expect daily([]).episodes_between(first, last, high).is_empty()
+}
+
+test "a history reports periods that overlap, repeat or come in any order" {
+  periods = [(0, 3), (0, 1), (4, 4), (3, 2), (0, 1)]
+  history = daily([100, 90, 50, 50, 100]).history()
+  reports = periods.map(((first, last)) => history.episodes_between(first, last))
+  expect reports.map(outline)
+    == [["0 2 3 open"], ["0 1 1 open"], ["0 2 4 recovered"], [], ["0 1 1 open"]]
+  expect reports[1][0].depth() == 10 and reports[4] == reports[1]
+
+  empty = daily([]).history()
+  expect periods.all(((first, last)) => empty.episodes_between(first, last).is_empty())
 }
 
 // A slow version, which cuts nothing short. It finds the episodes as they'd have been found at the
@@ -96,9 +109,12 @@ test "every period of every short series has the slow version's episodes" {
   high: High = each(High.all_time, :within(2), :last(1), :last(2))
   for values in all_lists(each(0..=6), 3) {
     series = timed(List.filled_by(values.size, at => (times[at], values[at])))
+    history = series.history(high)
     for first in -1..=5 {
       for last in -1..=5 {
-        expect series.episodes_between(first, last, high) == plain_report(series, first, last, high)
+        expected = plain_report(series, first, last, high)
+        expect series.episodes_between(first, last, high) == expected
+        expect history.episodes_between(first, last) == expected
       }
     }
   }
@@ -120,5 +136,27 @@ test "each period of a long series has the slow version's episodes" {
   for first in 0..320 by 20 {
     last = first + 19
     expect series.episodes_between(first, last, high) == plain_report(series, first, last, high)
+  }
+}
+
+test "a history has the slow version's episodes, whatever it was asked before" (
+  items: List<(Int, Int)>,
+  periods: List<(Int, Int)>,
+  high: High,
+) {
+  series = timed(items.sorted_by(item => item.0))
+  history = series.history(high)
+  for (first, last) in periods {
+    expect history.episodes_between(first, last) == plain_report(series, first, last, high)
+  }
+}
+
+test "a long series' history has the slow version's episodes, in overlapping periods" {
+  series = random_walk(seed: each(0..10), size: 200)
+  high: High = each(High.all_time, :within(12), :last(12))
+  history = series.history(high)
+  for last in reverse 0..320 {
+    first = last - last % 50
+    expect history.episodes_between(first, last) == plain_report(series, first, last, high)
   }
 }
