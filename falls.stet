@@ -15,6 +15,7 @@ part history
 part moves
 part percentages
 part compounding
+part proofs/periods
 part proofs/moves
 part proofs/ties
 part proofs/products

@@ -5,6 +5,8 @@ part of falls
 // Returns the episodes that have an item after their peak in the period from `first` to `last`,
 // which includes both times. They're in order of time, and the high goes by the whole history. One
 // that runs on past the period is as it stood at the period's last item.
+//
+// Each call reads the whole series, so for many periods, use `history`.
 pub fn Series.episodes_between(
   self,
   first: Int,
@@ -57,16 +59,14 @@ pub fn Series.episodes_between(
     if first <= point.time <= last { is_at_high(@points, high, at) or is_covered(result, at) }
   }
 
-  // The period's items are those in start..stop.
-  start = @points.partition_point(point => point.time < first)
-  stop = @points.partition_point(point => point.time <= last)
+  (start, stop) = @items_between(first, last)
   if start >= stop {
     proof filter_none(@episodes(high), episode => belongs(@points, episode, first, last))
     return []
   }
 
   episodes = @episodes(high)
-  kept = episodes.filter(episode => episode.peak.index + 1 < stop and episode.end.index >= start)
+  kept = episodes_among(episodes, start, stop)
 
   // The period's items are consecutive, so an episode's two ends show whether it has one of them.
   proof filter_same(
@@ -76,6 +76,31 @@ pub fn Series.episodes_between(
   )
   prove kept == belonging
   kept.map(episode => @as_of(episode, stop - 1))
+}
+
+// Returns `(start, stop)`, where the period's items are those in start..stop.
+fn Series.items_between(self, first: Int, last: Int) -> (Size, Size) {
+  start = @points.partition_point(point => point.time < first)
+  stop = @points.partition_point(point => point.time <= last)
+  (start, stop)
+}
+
+// The episodes that have an item after their peak in start..stop. They're in order, so those are
+// all together.
+fn episodes_among(episodes: [Episode], start: Size, stop: Size) -> [Episode] {
+  require start < stop
+  proved require every episode in episodes { episode.peak.index < episode.end.index }
+  proved require every later in 0..episodes.size {
+    every earlier in 0..later { episodes[earlier].end.index <= episodes[later].peak.index }
+  }
+
+  claim result == episodes.filter(it => it.peak.index + 1 < stop and it.end.index >= start)
+
+  from = episodes.partition_point(episode => episode.end.index < start)
+  to = episodes.partition_point(episode => episode.peak.index + 1 < stop)
+  prove from <= to
+  proof filter_run(episodes, it => it.peak.index + 1 < stop and it.end.index >= start, from, to)
+  episodes[from..to]
 }
 
 // The episode as it stood at the item `at`.

@@ -1,0 +1,17 @@
+// A lemma for periods.stet.
+
+part of falls
+
+// If the episodes that a filter keeps are all together, it gives that slice.
+proof fn filter_run(episodes: [Episode], keep: fn(Episode) -> Bool, from: Int, to: Int) {
+  require 0 <= from <= to <= episodes.size
+  require every at, episode in episodes { keep(episode) == (from <= at < to) }
+  claim episodes.filter(keep) == episodes[from..to]
+
+  filter_none(episodes[..from], keep)
+  filter_all(episodes[from..to], keep)
+  filter_none(episodes[to..], keep)
+  filter_join(episodes[..from], episodes[from..to], keep)
+  filter_join(episodes[..from] + episodes[from..to], episodes[to..], keep)
+  prove episodes == episodes[..from] + episodes[from..to] + episodes[to..]
+}
