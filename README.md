@@ -35,6 +35,7 @@ demo/main.stet is a longer program, with dates and decimals.
 | `series.episodes(:within(span))` | The same, below the high of the items that are at most `span` older than each item. |
 | `series.episodes(:last(count))` | The same, below the high of the `count` items before each item. |
 | `series.episodes_between(first, last)` | Returns the episodes of the period from time `first` to time `last`, in order. For a recent high, add `:within(span)` or `:last(count)`. |
+| `series.history()`, and then `history.episodes_between(first, last)` | Returns the same report, but quickly for many periods. For a recent high, pass it to `history`. |
 | `falls.deepest_first(episodes)`, `falls.longest_first(episodes)` | Ranks episodes. Ties keep their order. For the top three, add `.first_items(3)`. |
 | `series.best_rises(limit)`, `series.best_falls(limit)` | Returns at most `limit` separate moves with the greatest total, in order. For no limit, pass `Int.max_value()`. |
 | `falls.deepest_first_by_percentage(episodes)` | Ranks episodes by percentage. Ties keep their order. |
@@ -132,6 +133,30 @@ A period includes its first and last times, which are in the series' unit. An ep
 
 Any two times are allowed. A period with no item in it, or whose first time is after its last, has no episodes. You can measure, rank and sift a period's episodes like any others.
 
+## A report for every day
+`series.episodes_between` reads the whole series on each call, so thousands of calls on a long one take minutes. For many periods, make a **History** once, and ask that. The periods may come in any order, overlap or repeat.
+
+```stet
+import local/falls { Series }
+
+fn main() {
+  readings = [(0, 100), (12, 90), (24, 50), (36, 60), (48, 100), (60, 95)]
+  level = Series.of(readings, time: ((hour, _)) => hour, value: ((_, cm)) => cm)
+
+  // Prints "day 0: down 10, open" and "day 1: down 50, open".
+  // Prints "day 2: down 50, back" and "day 2: down 5, open".
+  history = level.history()  // Or for a recent high, level.history(:within(48)).
+  for day in 0..3 {
+    for episode in history.episodes_between(24 * day, 24 * day + 23) {
+      state = if episode.is_open { "open" } else { "back" }
+      Console.print("day {day}: down {episode.depth()}, {state}")
+    }
+  }
+}
+```
+
+Making a History of n items takes O(n) time, a little more than one report by itself. It holds a copy of the series, its episodes and an index for each item, which is about 32 bytes an item and 80 an episode in a native program. Each report then takes O(log n + k) time for its k episodes, however long they or the period are. On 30 years of readings 15 minutes apart, making the History and all 10,957 daily reports takes about a tenth of a second in a native program.
+
 ## Units
 Times and values are Ints, in any unit, so that ties and totals are exact. Depths, amounts and lengths come back in those units, as i128s, since the gap between two Ints may not fit in one. `Int(episode.depth())` converts one.
 
@@ -142,7 +167,7 @@ Times and values are Ints, in any unit, so that ties and totals are exact. Depth
 | A Decimal | `item.price.units` |
 | A float | `(item.score * 1000.0).round().to_int() else fail BadScore {}`, for three places. `Series.of` passes your failure on. |
 
-Finding and sifting episodes take O(n) time. So does a period's report, where n counts the whole series. Rankings and moves take O(n log n), whatever the limit. On a million items, each call takes well under a second, by amount or by percentage.
+Finding and sifting episodes take O(n) time. So does `series.episodes_between`, where n counts the whole series. Rankings and moves take O(n log n), whatever the limit. On a million items, each call takes well under a second, by amount or by percentage.
 
 ## What's proved
 For every series, against the all-time high or a recent one:
@@ -173,6 +198,11 @@ For a period's report, with any series, any two times and either kind of high:
 - The reported episodes never overlap, and every item of the period that's below the high is in one.
 - The call always returns, and never panics.
 
+For a History, with any series and either kind of high:
+- Its report for any two times is exactly the one that `series.episodes_between` gives, so all of the above holds for it. Asking doesn't change a History, so it doesn't matter what else you ask, or in what order.
+- A report takes at most 300 steps, and 20 more for each episode in it. A step is about one turn of a loop. The time that it takes to make the History is only tested.
+- Making it and asking it always return, and never panic.
+
 For `Series.of`:
 - The series has a point for each of your items, with its index, time and value.
 - If your two functions can read every item, the items are refused exactly when one goes back in time, and `OutOfOrder` names the first that does.
@@ -184,6 +214,6 @@ For `Series.of`:
 - If your functions keep state, as a running total does, it's proved whether `Series.of` succeeds, and what's in the series. Which failure you get, and which item it names, is then neither proved nor tested.
 - All the proofs assume that memory doesn't run out. They rely on the claims of Stet's standard library, such as those of its sort.
 
-**Only tested:** that `episodes` and `episodes_between` default to the all-time high, the wording of `OutOfOrder` and `NoPercentage`, what the three programs on this page print, and speed. The tests also compare episodes, totals, compounded totals and ties among moves with slow, plain versions, on every series of up to six items with four levels, and on longer random ones. They compare a period's report with the episodes found when the later items are left out, on short series and on longer random ones.
+**Only tested:** that `episodes`, `episodes_between` and `history` default to the all-time high, the wording of `OutOfOrder` and `NoPercentage`, what the programs on this page print, and speed, apart from that count of steps. Thirty years of daily reports are tested to take under two seconds, on six shapes of series. The tests also compare episodes, totals, compounded totals and ties among moves with slow, plain versions, on every series of up to six items with four levels, and on longer random ones. They compare a period's report, alone and from a History, with the episodes found when the later items are left out, on short series and on longer random ones.
 
 **Checked at run time:** only that a limit or a size to sift by is at least 0, and a span or a count at least 1. A smaller one panics, so check any that comes from your program's input.

@@ -91,4 +91,5 @@ pub fn pass_any_period(series: Series, first: Int, last: Int, high: High) {
   claim never panics
 
   _ = series.episodes_between(first, last, high)
+  _ = series.history(high).episodes_between(first, last)
 }

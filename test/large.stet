@@ -73,9 +73,9 @@ fn check_periods(values: [Int]) {
   // This period stops an item early, so an episode that's cut short has the most to look through.
   earlier = Series.of(times[..size - 1], at => at, at => values[at])
   for high in [High.all_time, :within(size / 10), :last(1)] {
-    if series.episodes_between(0, size - 2, high) != earlier.episodes(high) {
-      panic("a later item changed the report")
-    }
+    report = series.episodes_between(0, size - 2, high)
+    if report != earlier.episodes(high) { panic("a later item changed the report") }
+    if series.history(high).episodes_between(0, size - 2) != report { panic("the reports differ") }
   }
 }
 

@@ -9,7 +9,7 @@ stet new user tool empty > /dev/null
 cd user
 stet add "$package" local/falls > /dev/null
 
-for number in 1 2 3; do
+for number in $(seq "$(grep -c '^```stet$' "$package/README.md")"); do
   awk -v wanted="$number" '/^```$/ { inside = 0 } inside; /^```stet$/ { inside = ++seen == wanted }' \
     "$package/README.md" > src/main.stet
   grep '// Prints' src/main.stet | grep -o '"[^"]*"' | tr -d '"' > expected.txt
