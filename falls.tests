@@ -60,3 +60,24 @@ test "the first item that goes back in time is refused" (times: List<Int>) {
 
   expect Series.of(times, time => time, _ => 0).points.map(point => point.time) == times
 }
+
+data BadStep { text: Text }
+
+// Each item's time is the running total of the steps.
+fn read_steps(steps: [Str]) -> Series {
+  var total = 0
+  Series.of(
+    steps,
+    time: text => {
+      total += text.to_int() else fail BadStep { text }
+      total
+    },
+    value: _ => 0,
+  )
+}
+
+test "the first item that's wrong decides the failure, for a caller that keeps state" {
+  expect read_steps(["5", "1", "-3", "-4"]) fails OutOfOrder { index: 2 }
+  expect read_steps(["5", "-1", "soon"]) fails OutOfOrder { index: 1 }
+  expect read_steps(["5", "soon", "-1", "late"]) fails BadStep { text: "soon" }
+}
