@@ -206,12 +206,12 @@ For a History, with any series and either kind of high:
 For `Series.of`:
 - The series has a point for each of your items, with its index, time and value.
 - If your two functions can read every item, the items are refused exactly when one goes back in time, and `OutOfOrder` names the first that does.
-- If one of them fails, you get its failure for the first item that can't be read, unless an earlier item is out of order.
+- If one of them fails, you get its failure for the first item that can't be read, unless an earlier item is out of order. If both would fail on that item, you get the time's.
+- All of that holds if your functions keep state, as a running total does. Each item's time is read and then its value, once each and in order, and nothing is read after the first item that's wrong.
 - It always ends, and never panics.
 
 **Where the proofs stop.**
-- `Series.of` is proved with stand-ins for your two functions, in proved.stet. They can give any time and value, or fail, at any item. A panic or an endless loop in your own functions isn't covered.
-- If your functions keep state, as a running total does, it's proved whether `Series.of` succeeds, and what's in the series. Which failure you get, and which item it names, is then neither proved nor tested.
+- `Series.of` is proved with stand-ins for your two functions, in proved.stet. They can give any time and value, or fail, at any call, so they cover whatever state you keep. A panic or an endless loop in your own functions isn't covered.
 - All the proofs assume that memory doesn't run out. They rely on the claims of Stet's standard library, such as those of its sort.
 
 **Only tested:** that `episodes`, `episodes_between` and `history` default to the all-time high, the wording of `OutOfOrder` and `NoPercentage`, what the programs on this page print, and speed, apart from that count of steps. Thirty years of daily reports are tested to take under two seconds, on six shapes of series. The tests also compare episodes, totals, compounded totals and ties among moves with slow, plain versions, on every series of up to six items with four levels, and on longer random ones. They compare a period's report, alone and from a History, with the episodes found when the later items are left out, on short series and on longer random ones.

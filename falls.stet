@@ -39,8 +39,9 @@ OutOfOrder is Shown {
   }
 }
 
-// Reads each item's time and value, which may be in any unit, such as days and cents. If either
-// function fails, this call passes its failure on.
+// Reads each item's time and then its value, once each, and stops at the first item that's wrong.
+// They may be in any unit, such as days and cents. If either function fails, this call passes its
+// failure on.
 pub fn Series.of<T, E>(
   items: [T],
   time: fn(T) -> Int fails E,

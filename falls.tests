@@ -81,3 +81,46 @@ test "the first item that's wrong decides the failure, for a caller that keeps s
   expect read_steps(["5", "-1", "soon"]) fails OutOfOrder { index: 1 }
   expect read_steps(["5", "soon", "-1", "late"]) fails BadStep { text: "soon" }
 }
+
+type Missing = no_step(Int) | no_change(Int)
+
+// Both functions keep a running total, and count their calls.
+fn read_totals(items: [(i8?, i8?)]) -> Series {
+  var time = 0, value = 0, steps_read = 0, changes_read = 0
+  Series.of(
+    items,
+    time: ((step, _)) => {
+      time += step else fail Missing.no_step(steps_read)
+      steps_read += 1
+      time
+    },
+    value: ((_, change)) => {
+      value += change else fail Missing.no_change(changes_read)
+      changes_read += 1
+      value
+    },
+  )
+}
+
+test "any running totals fail at their first wrong item" (
+  good: List<(i8, i8)>,
+  rest: List<(i8?, i8?)>,
+) {
+  // Most drawn items are wrong, so these come first, and let the failure be anywhere.
+  start: List<(i8?, i8?)> = good.map(((step, change)) => (some(max(step, 0)), some(change)))
+  items = start + rest
+  for at, item in items {
+    match item {
+      (none, _) => expect read_totals(items) fails Missing.no_step(call) and call == at
+      (_, none) => expect read_totals(items) fails Missing.no_change(call) and call == at
+      (some(step), _) if at > 0 and step < 0 => {
+        expect read_totals(items) fails OutOfOrder { index } and index == at
+      }
+      else => continue
+    }
+
+    return
+  }
+
+  expect read_totals(items).points.size == items.size
+}

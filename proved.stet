@@ -1,6 +1,6 @@
 // This file is only here for its proofs, and the package's users can't import it.
 
-import ./falls { Episode, High, NoPercentage, Series }
+import ./falls { Episode, High, NoPercentage, OutOfOrder, Series }
 
 pub data Item { time: Int?, value: Int? }
 pub data Unreadable { item: Item }
@@ -23,8 +23,12 @@ pub fn read_any_items(items: [Item]) -> Series {
   )
 }
 
+// Which of the two functions below failed, and how many calls of it came before.
+pub type Unanswered = no_time(Int) | no_value(Int)
+
 // These two keep state. Each call gives the next answer, as a counter or a running total does, so a
-// call too many or too few would show in the series.
+// call too many or too few would show in the series or the failure. Whatever state a caller keeps,
+// its answers make some such list.
 pub fn read_with_state(items: [Item]) -> Series {
   claim never panics
   claim succeeds == are_accepted(items, items.size)
@@ -34,16 +38,41 @@ pub fn read_with_state(items: [Item]) -> Series {
     }
   }
 
+  // The first item that's wrong decides the failure, which is that very call's, or names that item.
+  claim every at, item in items {
+    if are_accepted(items, at) {
+      if item.time is none {
+        fails Unanswered.no_time(call) and call == at
+      } else if item.value is none {
+        fails Unanswered.no_value(call) and call == at
+      } else if at > 0 and goes_back(items[at - 1], item) {
+        fails OutOfOrder { index } and index == at
+      }
+    }
+  }
+
   var times_read = 0, values_read = 0
+  spec var calls = 0
   Series.of(
     items,
     time: item => {
+      // The two take turns, item by item, which matters if they share their state through a port.
+      // Nothing is read after an item that's wrong.
+      prove calls == 2 * times_read
+        and item == items[times_read]
+        and are_accepted(items, times_read)
+      spec calls += 1
+
       times_read += 1
-      items[times_read - 1].time else fail Unreadable { item }
+      items[times_read - 1].time else fail Unanswered.no_time(times_read - 1)
     },
     value: item => {
+      // An item's value is only read once its time has been.
+      prove calls == 2 * values_read + 1 and item == items[values_read] and item.time is not none
+      spec calls += 1
+
       values_read += 1
-      items[values_read - 1].value else fail Unreadable { item }
+      items[values_read - 1].value else fail Unanswered.no_value(values_read - 1)
     },
   )
 }
