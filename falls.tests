@@ -124,3 +124,32 @@ test "any running totals fail at their first wrong item" (
 
   expect read_totals(items).points.size == items.size
 }
+
+data Day { number: Int, hours: List<Int> }
+data BadReadings { day: Int, index: Size }
+
+const two_days: List<Day> = [
+  Day { number: 1, hours: [0, 1] },
+  Day { number: 2, hours: [0, 1, 2, 0] },
+]
+
+fn count_readings(day: Day) -> Int { Series.of(day.hours, hour => hour, _ => 0).points.size }
+
+// This follows README.md's advice.
+fn count_or_blame_day(day: Day) -> Int {
+  count_readings(day) catch OutOfOrder { index } { fail BadReadings { day: day.number, index } }
+}
+
+test "a refusal from inside the caller's function is passed on as it is" {
+  expect Series.of(two_days, day => day.number, count_readings) fails OutOfOrder { index: 3 }
+}
+
+test "a caller that gives an inner refusal its own type can tell the two apart" {
+  expect Series.of(two_days, day => day.number, count_or_blame_day) fails BadReadings {
+    day: 2,
+    index: 3,
+  }
+
+  backward = [Day { number: 2, hours: [0, 1] }, Day { number: 1, hours: [0, 1] }]
+  expect Series.of(backward, day => day.number, count_or_blame_day) fails OutOfOrder { index: 1 }
+}
