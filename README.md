@@ -30,7 +30,7 @@ demo/main.stet is a longer program, with dates and decimals.
 ## Calls
 | Call | What it does |
 |-|-|
-| `Series.of(items, time, value)` | Reads your items. It fails with `OutOfOrder` if a time is earlier than the one before it. |
+| `Series.of(items, time, value)` | Reads your items. It fails with `OutOfOrder` if a time is earlier than the one before it. It passes on your functions' failures, even [another series' `OutOfOrder`](#one-series-inside-another). |
 | `series.episodes()` | Returns the episodes below the all-time high, in order. |
 | `series.episodes(:within(span))` | The same, below the high of the items that are at most `span` older than each item. |
 | `series.episodes(:last(count))` | The same, below the high of the `count` items before each item. |
@@ -157,6 +157,43 @@ fn main() {
 
 Making a History of n items takes O(n) time, a little more than one report by itself. It holds a copy of the series, its episodes and an index for each item, which is about 32 bytes an item and 80 an episode in a native program. Each report then takes O(log n + k) time for its k episodes, however long they or the period are. On 30 years of readings 15 minutes apart, making the History and all 10,957 daily reports takes about a tenth of a second in a native program.
 
+## One series inside another
+**An `OutOfOrder` may be about another list.** If your time or value function makes a series of its own, and that one is refused, the outer `Series.of` passes the failure on as it is. Its `index` is then into the inner list, and may not even exist in the outer one. Nothing in it says which list it's about.
+
+To tell the two apart, catch the inner refusal inside your function, and fail with a type of your own. An `OutOfOrder` from the outer call is then always about the outer items.
+
+```stet
+import local/falls { OutOfOrder, Series }
+
+data Day { number: Int, readings: List<(Int, Int)> }
+data BadReadings { day: Int, index: Size }
+
+fn count_falls(day: Day) -> Int {
+  readings = Series.of(day.readings, time: ((hour, _)) => hour, value: ((_, cm)) => cm)
+    catch OutOfOrder { index } { fail BadReadings { day: day.number, index } }
+  readings.episodes().size
+}
+
+fn check(days: [Day]) {
+  _ = Series.of(days, time: day => day.number, value: count_falls) catch e {
+    match e {
+      BadReadings(bad) => Console.print("reading {bad.index} of day {bad.day} is out of order")
+      OutOfOrder(bad) => Console.print("day {days[bad.index].number} is out of order")
+    }
+  }
+}
+
+fn main() {
+  first = Day { number: 1, readings: [(0, 50), (1, 40)] }
+
+  // Prints "reading 3 of day 2 is out of order".
+  check([first, Day { number: 2, readings: [(0, 40), (1, 45), (2, 30), (0, 35)] }])
+
+  // Prints "day 0 is out of order".
+  check([first, Day { number: 0, readings: [] }])
+}
+```
+
 ## Units
 Times and values are Ints, in any unit, so that ties and totals are exact. Depths, amounts and lengths come back in those units, as i128s, since the gap between two Ints may not fit in one. `Int(episode.depth())` converts one.
 
@@ -212,6 +249,7 @@ For `Series.of`:
 
 **Where the proofs stop.**
 - `Series.of` is proved with stand-ins for your two functions, in proved.stet. They can give any time and value, or fail, at any call, so they cover whatever state you keep. A panic or an endless loop in your own functions isn't covered.
+- The stand-ins fail with types of their own. That an `OutOfOrder` from inside your function is passed on unchanged is only tested, and what's proved of a refusal's index doesn't hold for that one.
 - All the proofs assume that memory doesn't run out. They rely on the claims of Stet's standard library, such as those of its sort.
 
 **Only tested:** that `episodes`, `episodes_between` and `history` default to the all-time high, the wording of `OutOfOrder` and `NoPercentage`, what the programs on this page print, and speed, apart from that count of steps. Thirty years of daily reports are tested to take under two seconds, on six shapes of series. The tests also compare episodes, totals, compounded totals and ties among moves with slow, plain versions, on every series of up to six items with four levels, and on longer random ones. They compare a period's report, alone and from a History, with the episodes found when the later items are left out, on short series and on longer random ones.

@@ -30,7 +30,8 @@ pub type Series { pub readonly points: List<Point> }
     every earlier in 0..later { @points[earlier].time <= @points[later].time }
   }
 
-// The item at `index` has an earlier time than the one before it.
+// The item at `index` has an earlier time than the one before it. If one series is made inside
+// another's `Series.of`, it may be an item of either list.
 pub data OutOfOrder { index: Size }
 
 OutOfOrder is Shown {
@@ -42,6 +43,10 @@ OutOfOrder is Shown {
 // Reads each item's time and then its value, once each, and stops at the first item that's wrong.
 // They may be in any unit, such as days and cents. If either function fails, this call passes its
 // failure on.
+//
+// That includes an `OutOfOrder` from a series that the function makes itself, whose index isn't
+// into `items`. To tell the two apart, catch that one in the function, and fail with a type of your
+// own.
 pub fn Series.of<T, E>(
   items: [T],
   time: fn(T) -> Int fails E,
@@ -54,7 +59,8 @@ pub fn Series.of<T, E>(
     }
   }
 
-  // The items are only refused if one goes back in time, and the first such is named.
+  // The items are only refused if one goes back in time, and the first such is named. This supposes
+  // that neither function fails with an `OutOfOrder` of its own.
   claim if fails OutOfOrder { index } {
     0 < index < items.size
       and time(items[index]) < time(items[index - 1])
