@@ -204,7 +204,9 @@ Times and values are Ints, in any unit, so that ties and totals are exact. Depth
 | A Decimal | `item.price.units` |
 | A float | `(item.score * 1000.0).round().to_int() else fail BadScore {}`, for three places. `Series.of` passes your failure on. |
 
-Finding and sifting episodes take O(n) time. So does `series.episodes_between`, where n counts the whole series. Rankings and moves take O(n log n), whatever the limit. On a million items, each call takes well under a second, by amount or by percentage.
+Finding and sifting episodes take O(n) time. So does `series.episodes_between`, where n counts the whole series. Rankings and moves take O(n log n), whatever the limit.
+
+On a million items, each call takes well under a second, by amount or by percentage, in a native or Wasm program from `stet build` or `stet release`. **A JavaScript script (`--js`) may take seconds.** With values near 2^62, choosing or ranking by percentage took 0.1 to 0.2 s in a native program, and 3 to 7 s as a script. `stet run` and `--dev` builds aren't optimized, so the promise isn't for them either.
 
 ## What's proved
 For every series, against the all-time high or a recent one:
