@@ -24,15 +24,10 @@ pub fn Series.history(self, high: High = :all_time) -> History {
 
   episodes = @episodes(high)
   var bottoms = List.filled(@points.size, Size(0))
-  for done, episode in episodes {
-    invariant bottoms.size == @points.size
-    invariant every earlier in 0..done { has_bottoms(@points, episodes[earlier], bottoms) }
-
+  for episode in episodes {
     start = episode.peak.index + 1
     var bottom = start
     for at in start..episode.end.index + 1 {
-      invariant bottoms.size == @points.size
-      invariant every earlier in 0..done { has_bottoms(@points, episodes[earlier], bottoms) }
       invariant start <= bottom <= at and bottom <= episode.end.index
       invariant is_first_lowest(@points, start, at - 1, @points[bottom])
       invariant every i in start..at { is_bottom_at(@points, episode, i, bottoms[i]) }

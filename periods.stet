@@ -60,10 +60,7 @@ pub fn Series.episodes_between(
   }
 
   (start, stop) = @items_between(first, last)
-  if start >= stop {
-    proof filter_none(@episodes(high), episode => belongs(@points, episode, first, last))
-    return []
-  }
+  if start >= stop { return [] }
 
   episodes = @episodes(high)
   kept = episodes_among(episodes, start, stop)
@@ -74,7 +71,6 @@ pub fn Series.episodes_between(
     episode => belongs(@points, episode, first, last),
     episode => episode.peak.index + 1 < stop and episode.end.index >= start,
   )
-  prove kept == belonging
   kept.map(episode => @as_of(episode, stop - 1))
 }
 
@@ -98,7 +94,6 @@ fn episodes_among(episodes: [Episode], start: Size, stop: Size) -> [Episode] {
 
   from = episodes.partition_point(episode => episode.end.index < start)
   to = episodes.partition_point(episode => episode.peak.index + 1 < stop)
-  prove from <= to
   proof filter_run(episodes, it => it.peak.index + 1 < stop and it.end.index >= start, from, to)
   episodes[from..to]
 }

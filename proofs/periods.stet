@@ -8,6 +8,8 @@ proof fn filter_run(episodes: [Episode], keep: fn(Episode) -> Bool, from: Int, t
   require every at, episode in episodes { keep(episode) == (from <= at < to) }
   claim episodes.filter(keep) == episodes[from..to]
 
+  // It keeps nothing before the slice, all of it and nothing after it, and those three are the
+  // whole.
   filter_none(episodes[..from], keep)
   filter_all(episodes[from..to], keep)
   filter_none(episodes[to..], keep)
