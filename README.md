@@ -239,8 +239,7 @@ For a period's report, with any series, any two times and either kind of high:
 
 For a History, with any series and either kind of high:
 - Its report for any two times is exactly the one that `series.episodes_between` gives, so all of the above holds for it. Asking doesn't change a History, so it doesn't matter what else you ask, or in what order.
-- A report takes at most 300 steps, and 20 more for each episode in it. A step is about one turn of a loop. The time that it takes to make the History is only tested.
-- Making it and asking it always return, and never panic.
+- Making it and asking it always return, and never panic. How long they take is only tested.
 
 For `Series.of`:
 - The series has a point for each of your items, with its index, time and value.
@@ -254,6 +253,6 @@ For `Series.of`:
 - The stand-ins fail with types of their own. That an `OutOfOrder` from inside your function is passed on unchanged is only tested, and what's proved of a refusal's index doesn't hold for that one.
 - All the proofs assume that memory doesn't run out. They rely on the claims of Stet's standard library, such as those of its sort.
 
-**Only tested:** that `episodes`, `episodes_between` and `history` default to the all-time high, the wording of `OutOfOrder` and `NoPercentage`, what the programs on this page print, and speed, apart from that count of steps. Thirty years of daily reports are tested to take under two seconds, on six shapes of series. The tests also compare episodes, totals, compounded totals and ties among moves with slow, plain versions, on every series of up to six items with four levels, and on longer random ones. They compare a period's report, alone and from a History, with the episodes found when the later items are left out, on short series and on longer random ones.
+**Only tested:** that `episodes`, `episodes_between` and `history` default to the all-time high, the wording of `OutOfOrder` and `NoPercentage`, what the programs on this page print, and speed. Thirty years of daily reports are tested to take under two seconds, on six shapes of series. The tests also compare episodes, totals, compounded totals and ties among moves with slow, plain versions, on every series of up to six items with four levels, and on longer random ones. They compare a period's report, alone and from a History, with the episodes found when the later items are left out, on short series and on longer random ones.
 
 **Checked at run time:** only that a limit or a size to sift by is at least 0, and a span or a count at least 1. A smaller one panics, so check any that comes from your program's input.

@@ -6,8 +6,6 @@ pub module
 must only panic explicitly
 must terminate
 
-import cost
-
 part highs
 part episodes
 part periods

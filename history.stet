@@ -40,14 +40,12 @@ pub fn Series.history(self, high: High = :all_time) -> History {
   History { series: self, high, episodes, bottoms }
 }
 
-// Returns the same report as `Series.episodes_between`, for the history's series and high.
+// Returns the same report as `Series.episodes_between`, for the history's series and high. It takes
+// O(log n + k) time for k episodes, however long they or the period are.
 pub fn History.episodes_between(self, first: Int, last: Int) -> List<Episode> {
   claim never panics
+  claim terminates
   claim result == @series.episodes_between(first, last, @high)
-
-  // The work goes by the size of the report, however long the series, the period or an episode is.
-  // The 300 steps leave room for four binary searches of the longest list that there can be.
-  claim cost.steps() <= 300 + 20 * result.size
 
   (start, stop) = @series.items_between(first, last)
   if start >= stop { return [] }

@@ -100,9 +100,25 @@ fn check_wandering(drift: Int) {
   }
 }
 
+// A report mustn't cost more for a longer period either. Each of these runs from the first item.
+fn check_long_periods() {
+  series = series_of(at => -at)
+  start = Clock.monotonic()
+  history = series.history()
+  for day in every_day() {
+    report = history.episodes_between(0, last_item(day))
+    if outline(report) != [(0, last_item(day), last_item(day), true)] {
+      panic("a long period's report is wrong")
+    }
+
+    if Clock.monotonic() - start > time_limit { panic("the long periods took too long") }
+  }
+}
+
 fn main() {
   check_one_long_fall()
   check_sawtooth()
   check_early_bottom()
+  check_long_periods()
   for drift in [-1, 0, 1] { check_wandering(drift) }
 }
