@@ -2,6 +2,7 @@
 // more than two seconds.
 import falls { Episode, High, Series }
 import random
+import /tests/helpers { outline }
 
 const per_day = 96
 const day_count = 10_957
@@ -29,17 +30,12 @@ fn daily_reports(series: Series, high: High, days: [Int]) -> List<List<Episode>>
 
 fn every_day() -> List<Int> { List.filled_by(day_count, day => Int(day)) }
 
-// The positions of each episode's peak, bottom and end, and whether it's open.
-fn outline(report: [Episode]) -> List<(Int, Int, Int, Bool)> {
-  report.map(it => (Int(it.peak.index), Int(it.bottom.index), Int(it.end.index), it.is_open))
-}
-
 fn check_one_long_fall() {
   series = series_of(at => 2_000_000 - at)
   for high in [High.all_time, :last(2), :within(96)] {
     for days in [every_day(), every_day().reversed()] {
       for day, report in daily_reports(series, high, days) {
-        if outline(report) != [(0, last_item(day), last_item(day), true)] {
+        if outline(report) != ["0 {last_item(day)} {last_item(day)} open"] {
           panic("a day of the long fall is wrong")
         }
       }
@@ -68,13 +64,13 @@ fn check_early_bottom() {
   })
 
   for day, report in daily_reports(series, :all_time, every_day()) {
-    if outline(report) != [(0, 1, last_item(day), true)] or report[0].depth() != 90 {
+    if outline(report) != ["0 1 {last_item(day)} open"] or report[0].depth() != 90 {
       panic("a day after the early bottom is wrong")
     }
   }
 
   recent = daily_reports(series, :last(2), every_day())
-  if outline(recent[0]) != [(0, 1, 3, false)] or recent[1..].any(report => not report.is_empty()) {
+  if outline(recent[0]) != ["0 1 3 recovered"] or recent[1..].any(report => not report.is_empty()) {
     panic("the early bottom is wrong against a recent high")
   }
 }
@@ -107,7 +103,7 @@ fn check_long_periods() {
   history = series.history()
   for day in every_day() {
     report = history.episodes_between(0, last_item(day))
-    if outline(report) != [(0, last_item(day), last_item(day), true)] {
+    if outline(report) != ["0 {last_item(day)} {last_item(day)} open"] {
       panic("a long period's report is wrong")
     }
 

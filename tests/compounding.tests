@@ -1,40 +1,40 @@
 import big { Integer }
 import falls { Move, NoPercentage }
 import random
-import ./helpers { Choice, all_choices, all_lists, daily, outline }
+import ./helpers { Choice, all_choices, all_lists, daily, positions }
 
 const most = Int.max_value()
 
 fn readings(moves: [Move]) -> List<i128?> { moves.map(move => move.basis_points()) }
 
 test "the best move by percentage needn't be the largest by amount" {
-  expect outline(daily([100, 50, 1000, 900, 1000]).best_falls_by_percentage(1)) == [(0, 1)]
+  expect positions(daily([100, 50, 1000, 900, 1000]).best_falls_by_percentage(1)) == [(0, 1)]
 
   rises = daily([1000, 1500, 10, 20]).best_rises_by_percentage(1)
-  expect outline(rises) == [(2, 3)] and readings(rises) == [10000]
+  expect positions(rises) == [(2, 3)] and readings(rises) == [10000]
 }
 
 test "a higher limit cuts a rise at its dip, and stops when there's no more to gain" {
   series = daily([100, 200, 180, 400])
   whole = series.best_rises_by_percentage(1)
-  expect outline(whole) == [(0, 3)] and readings(whole) == [30000]
+  expect positions(whole) == [(0, 3)] and readings(whole) == [30000]
 
   cut = series.best_rises_by_percentage(each(2, 5, most))
-  expect outline(cut) == [(0, 1), (2, 3)] and readings(cut) == [10000, 12222]
+  expect positions(cut) == [(0, 1), (2, 3)] and readings(cut) == [10000, 12222]
 }
 
 test "of equal percentages the earliest is chosen, with no flat stretch at either end" {
   series = daily([20, 20, 10, 10, 60, 30])
-  expect outline(series.best_falls_by_percentage(1)) == [(1, 2)]
-  expect outline(series.best_falls_by_percentage(2)) == [(1, 2), (4, 5)]
+  expect positions(series.best_falls_by_percentage(1)) == [(1, 2)]
+  expect positions(series.best_falls_by_percentage(2)) == [(1, 2), (4, 5)]
   expect series.best_falls_by_percentage(0).is_empty()
 }
 
 test "the least difference between the largest values decides" {
   series = daily([most - 1, most, most - 2, most - 1])
   rises = series.best_rises_by_percentage(1)
-  expect outline(rises) == [(2, 3)] and readings(rises) == [0]
-  expect outline(series.best_rises(1)) == [(0, 1)]
+  expect positions(rises) == [(2, 3)] and readings(rises) == [0]
+  expect positions(series.best_rises(1)) == [(0, 1)]
   expect readings(daily([1, most]).best_rises_by_percentage(1)) == [92233720368547758060000]
 }
 
@@ -86,8 +86,8 @@ fn expect_best(values: [Int], choices: [Choice]) {
       if is_greater(least, total) { least = total }
     }
 
-    expect outline(daily(values).best_rises_by_percentage(limit)) == greatest.choice
-    expect outline(daily(values).best_falls_by_percentage(limit)) == least.choice
+    expect positions(daily(values).best_rises_by_percentage(limit)) == greatest.choice
+    expect positions(daily(values).best_falls_by_percentage(limit)) == least.choice
   }
 }
 

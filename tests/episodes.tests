@@ -1,12 +1,5 @@
 import falls { Episode, High, Point }
-import ./helpers { all_lists, daily, random_walk, timed }
-
-// The positions of each episode's peak, bottom and recovery.
-fn outline(episodes: [Episode]) -> List<(Int, Int, Int?)> {
-  episodes.map(
-    it => (Int(it.peak.index), Int(it.bottom.index), it.recovery().map(p => Int(p.index)))
-  )
-}
+import ./helpers { all_lists, daily, outline, random_walk, timed }
 
 test "an episode has a depth, and takes time to fall and to recover" {
   [closed, open] = timed([(10, 50), (12, 40), (15, 20), (21, 55), (22, 51), (30, 54)]).episodes()
@@ -26,11 +19,11 @@ test "a series that never falls has no episodes" {
 }
 
 test "the peak is the last of equal highs, and the bottom is the first of equal lows" {
-  expect outline(daily([5, 5, 1, 3, 1, 5, 5]).episodes()) == [(1, 2, 5)]
+  expect outline(daily([5, 5, 1, 3, 1, 5, 5]).episodes()) == ["1 2 5 recovered"]
 }
 
 test "a recovery may be the next peak" {
-  expect outline(daily([5, 1, 5, 2]).episodes()) == [(0, 1, 2), (2, 3, none)]
+  expect outline(daily([5, 1, 5, 2]).episodes()) == ["0 1 2 recovered", "2 3 3 open"]
 }
 
 test "a series that comes back to exactly its peak has regained it" {
@@ -50,8 +43,8 @@ test "the widest gaps in value and time are exact" {
 
 test "an episode recovers below its peak once the peak is no longer recent" {
   series = daily([100, 40, 50, 60, 55, 70])
-  expect outline(series.episodes()) == [(0, 1, none)]
-  expect outline(series.episodes(:within(2))) == [(0, 1, 3), (3, 4, 5)]
+  expect outline(series.episodes()) == ["0 1 5 open"]
+  expect outline(series.episodes(:within(2))) == ["0 1 3 recovered", "3 4 5 recovered"]
   expect series.episodes(:within(2)).map(it => it.regained_peak()) == [false, true]
 }
 
@@ -62,15 +55,15 @@ test "a high that's exactly as old as the limit still counts" {
 }
 
 test "a drop across a long gap is still a fall" {
-  expect outline(timed([(0, 9), (500, 4), (1000, 2)]).episodes(:within(7))) == [(0, 2, none)]
+  expect outline(timed([(0, 9), (500, 4), (1000, 2)]).episodes(:within(7))) == ["0 2 2 open"]
 }
 
 test "a series that stays at its bottom never recovers" {
-  expect outline(daily([9, 0, 0, 0, 0, 0]).episodes(:within(2))) == [(0, 1, none)]
+  expect outline(daily([9, 0, 0, 0, 0, 0]).episodes(:within(2))) == ["0 1 5 open"]
 }
 
 test "a series that levels off above its bottom recovers once the high has sunk to it" {
-  expect outline(daily([100, 10, 90, 20, 20, 20]).episodes(:last(2))) == [(0, 1, 5)]
+  expect outline(daily([100, 10, 90, 20, 20, 20]).episodes(:last(2))) == ["0 1 5 recovered"]
 }
 
 test "a long fall is measured from its peak, even once that's no longer recent" {
@@ -79,8 +72,8 @@ test "a long fall is measured from its peak, even once that's no longer recent" 
 
 test "a span of time may be as long as any Int" {
   series = timed([(Int.min_value(), 9), (-2, 1), (-1, 2), (0, 3)])
-  expect outline(series.episodes(:within(Int.max_value()))) == [(0, 1, 3)]
-  expect outline(series.episodes()) == [(0, 1, none)]  // The default reaches further still.
+  expect outline(series.episodes(:within(Int.max_value()))) == ["0 1 3 recovered"]
+  expect outline(series.episodes()) == ["0 1 3 open"]  // The default reaches further still.
 }
 
 test "episodes rank by depth or by time, and the earlier one wins a tie" {

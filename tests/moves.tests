@@ -1,25 +1,25 @@
 import falls { Series }
-import ./helpers { all_lists, daily, outline, random_walk, timed }
+import ./helpers { all_lists, daily, positions, random_walk, timed }
 
 test "a higher limit cuts a rise at its dips, and stops when there's no more to gain" {
   series = daily([1, 6, 3, 9, 2, 4])
-  expect outline(series.best_rises(0)) == []
-  expect outline(series.best_rises(1)) == [(0, 3)]
-  expect outline(series.best_rises(2)) == [(0, 1), (2, 3)]
-  expect outline(series.best_rises(3)) == [(0, 1), (2, 3), (4, 5)]
+  expect positions(series.best_rises(0)) == []
+  expect positions(series.best_rises(1)) == [(0, 3)]
+  expect positions(series.best_rises(2)) == [(0, 1), (2, 3)]
+  expect positions(series.best_rises(3)) == [(0, 1), (2, 3), (4, 5)]
   expect series.best_rises(1 << 56) == series.best_rises(3)
 }
 
 test "the largest Int is as good as no limit" {
   series = daily([1, 6, 3, 9, 2, 4])
   limit = each((1 << 56) + 1, Int.max_value())
-  expect outline(series.best_rises(limit)) == [(0, 1), (2, 3), (4, 5)]
-  expect outline(series.best_falls(limit)) == [(1, 2), (3, 4)]
+  expect positions(series.best_rises(limit)) == [(0, 1), (2, 3), (4, 5)]
+  expect positions(series.best_falls(limit)) == [(1, 2), (3, 4)]
 }
 
 test "a fall has a positive amount, and a length in time" {
   fall = timed([(2, 5), (3, 9), (5, 4), (8, 6), (13, -1)]).best_falls(1)[0]
-  expect outline([fall]) == [(1, 4)] and fall.amount() == 10 and fall.length() == 10
+  expect positions([fall]) == [(1, 4)] and fall.amount() == 10 and fall.length() == 10
 }
 
 test "a series that never goes that way has no moves" {
@@ -29,15 +29,15 @@ test "a series that never goes that way has no moves" {
 }
 
 test "a rise has no flat stretch at either end, and isn't cut at one in its middle" {
-  expect outline(daily([1, 1, 2, 2, 3, 3]).best_rises(5)) == [(1, 4)]
+  expect positions(daily([1, 1, 2, 2, 3, 3]).best_rises(5)) == [(1, 4)]
 }
 
 test "of equal rises, the earliest is chosen" {
-  expect outline(daily([0, 5, 0, 5, 0, 5]).best_rises(1)) == [(0, 1)]
+  expect positions(daily([0, 5, 0, 5, 0, 5]).best_rises(1)) == [(0, 1)]
 }
 
 test "a rise that's as large as the dip around it isn't chosen first" {
-  expect outline(daily([0, 5, 3, 5, 3, 9]).best_rises(2)) == [(0, 1), (4, 5)]
+  expect positions(daily([0, 5, 3, 5, 3, 9]).best_rises(2)) == [(0, 1), (4, 5)]
 }
 
 test "the widest moves are exact" {

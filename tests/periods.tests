@@ -1,18 +1,10 @@
 import falls { Episode, High, Series }
-import ./helpers { all_lists, daily, random_walk, timed }
+import ./helpers { all_lists, daily, outline, random_walk, timed }
 
 const three_dips: [Int] = [100, 80, 100, 90, 110, 105, 110]
 const slow_climb: [Int] = [100, 70, 80, 90, 95, 100]
 const tied_times: [(Int, Int)] = [(10, 50), (20, 40), (20, 45), (30, 48), (40, 50)]
 const long_slide: [Int] = [100, 90, 80, 70, 60, 50, 70, 28, 30]
-
-// The positions of each episode's peak, bottom and end, and its state.
-fn outline(episodes: [Episode]) -> List<Text> {
-  episodes.map(episode => {
-    state = if episode.is_open { "open" } else { "recovered" }
-    "{episode.peak.index} {episode.bottom.index} {episode.end.index} {state}"
-  })
-}
 
 test "an episode belongs to a period by its recovery, but not by its peak" {
   series = daily(three_dips)

@@ -1,19 +1,19 @@
 // Which of several equally good choices of moves is returned.
 import random
-import ./helpers { Choice, all_choices, all_lists, daily, outline }
+import ./helpers { Choice, all_choices, all_lists, daily, positions }
 
 test "of equal moves to the same end, the one that starts last is chosen" {
-  expect outline(daily([0, 5, 0, 6]).best_rises(1)) == [(2, 3)]
-  expect outline(daily([6, 1, 6, 0]).best_falls(1)) == [(2, 3)]
+  expect positions(daily([0, 5, 0, 6]).best_rises(1)) == [(2, 3)]
+  expect positions(daily([6, 1, 6, 0]).best_falls(1)) == [(2, 3)]
 }
 
 test "the move that ends first is chosen, even if it's the longer one" {
-  expect outline(daily([0, 1, 2, 5, 0, 5]).best_rises(1)) == [(0, 3)]
+  expect positions(daily([0, 1, 2, 5, 0, 5]).best_rises(1)) == [(0, 3)]
 }
 
 test "if cutting a rise gains as much as adding one, the earlier ends decide" {
-  expect outline(daily([0, 5, 3, 9, 0, 2]).best_rises(2)) == [(0, 1), (2, 3)]
-  expect outline(daily([0, 2, 0, 5, 3, 9]).best_rises(2)) == [(0, 1), (2, 5)]
+  expect positions(daily([0, 5, 3, 9, 0, 2]).best_rises(2)) == [(0, 1), (2, 3)]
+  expect positions(daily([0, 2, 0, 5, 3, 9]).best_rises(2)) == [(0, 1), (2, 5)]
 }
 
 // Sorts every choice by README.md's rule, and expects the first that keeps to each limit.
@@ -29,8 +29,8 @@ fn expect_preferred(values: [Int], choices: [Choice]) {
 
   for limit in 0..=values.size / 2 {
     preferred = ranked.first_where(choice => choice.size <= limit) else panic("one is empty")
-    expect outline(daily(values).best_rises(limit)) == preferred
-    expect outline(daily(values.map(value => -value)).best_falls(limit)) == preferred
+    expect positions(daily(values).best_rises(limit)) == preferred
+    expect positions(daily(values.map(value => -value)).best_falls(limit)) == preferred
   }
 }
 

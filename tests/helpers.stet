@@ -1,4 +1,5 @@
-import falls { Move, Series }
+// Helpers for the tests here and the scripts in test/. A script can't import a .tests file.
+import falls { Episode, Move, Series }
 import random
 
 // A series whose times are 0, 1, 2 and so on.
@@ -28,10 +29,22 @@ pub fn random_walk(seed: Size, size: Size) -> Series {
   timed(items)
 }
 
+// The positions of each episode's peak, bottom and end, and then its state, as in "0 1 3 recovered"
+// or "0 1 3 open".
+pub fn outline(episodes: [Episode]) -> List<Text> {
+  episodes.map(episode => {
+    fall = "{episode.peak.index} {episode.bottom.index}"
+    match episode.recovery() {
+      some(recovery) => "{fall} {recovery.index} recovered"
+      none => "{fall} {episode.end.index} open"
+    }
+  })
+}
+
 // The positions of each move's start and end.
 pub type Choice = List<(Int, Int)>
 
-pub fn outline(moves: [Move]) -> Choice {
+pub fn positions(moves: [Move]) -> Choice {
   moves.map(move => (Int(move.start.index), Int(move.end.index)))
 }
 
