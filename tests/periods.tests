@@ -96,59 +96,44 @@ fn plain_report(series: Series, first: Int, last: Int, high: High) -> List<Episo
   )
 }
 
+// Each period has to have the slow version's episodes, both alone and from one History, which is
+// asked for them in this order.
+fn expect_plain_reports(series: Series, high: High, periods: [(Int, Int)]) {
+  history = series.history(high)
+  for (first, last) in periods {
+    expected = plain_report(series, first, last, high)
+    expect series.episodes_between(first, last, high) == expected
+    expect history.episodes_between(first, last) == expected
+  }
+}
+
 test "every period of every short series has the slow version's episodes" {
   times = [0, 1, 1, 3, 4, 4]  // These have ties, and a gap.
+  var periods = List<(Int, Int)>()
+  for first in -1..=5 {
+    for last in -1..=5 { periods.push((first, last)) }
+  }
+
   high: High = each(High.all_time, :within(2), :last(1), :last(2))
   for values in all_lists(each(0..=6), 3) {
     series = timed(List.filled_by(values.size, at => (times[at], values[at])))
-    history = series.history(high)
-    for first in -1..=5 {
-      for last in -1..=5 {
-        expected = plain_report(series, first, last, high)
-        expect series.episodes_between(first, last, high) == expected
-        expect history.episodes_between(first, last) == expected
-      }
-    }
+    expect_plain_reports(series, high, periods)
   }
 }
 
-test "any period has the slow version's episodes" (
-  items: List<(Int, Int)>,
-  first: Int,
-  last: Int,
-  high: High,
-) {
-  series = timed(items.sorted_by(item => item.0))
-  expect series.episodes_between(first, last, high) == plain_report(series, first, last, high)
-}
-
-test "each period of a long series has the slow version's episodes" {
-  series = random_walk(seed: each(0..10), size: 200)
-  high: High = each(High.all_time, :within(12), :last(12))
-  for first in 0..320 by 20 {
-    last = first + 19
-    expect series.episodes_between(first, last, high) == plain_report(series, first, last, high)
-  }
-}
-
-test "a history has the slow version's episodes, whatever it was asked before" (
+test "any periods have the slow version's episodes" (
   items: List<(Int, Int)>,
   periods: List<(Int, Int)>,
   high: High,
 ) {
-  series = timed(items.sorted_by(item => item.0))
-  history = series.history(high)
-  for (first, last) in periods {
-    expect history.episodes_between(first, last) == plain_report(series, first, last, high)
-  }
+  expect_plain_reports(timed(items.sorted_by(item => item.0)), high, periods)
 }
 
-test "a long series' history has the slow version's episodes, in overlapping periods" {
+test "a long series' periods have the slow version's episodes, in a row or overlapping" {
+  var periods = List<(Int, Int)>()
+  for last in reverse 0..320 { periods.push((last - last % 50, last)) }
+  for first in 0..320 by 20 { periods.push((first, first + 19)) }
+
   series = random_walk(seed: each(0..10), size: 200)
-  high: High = each(High.all_time, :within(12), :last(12))
-  history = series.history(high)
-  for last in reverse 0..320 {
-    first = last - last % 50
-    expect history.episodes_between(first, last) == plain_report(series, first, last, high)
-  }
+  expect_plain_reports(series, each(High.all_time, :within(12), :last(12)), periods)
 }
