@@ -1,8 +1,13 @@
+// How `Series.of` reads a caller's items, and when it fails.
+import falls { OutOfOrder, Point, Series }
+
 data Reading { day: Int, level: Text }
-data Unreadable {}
+data NotANumber { text: Text }
+
+fn read_number(text: Str) -> Int { text.to_int() else fail NotANumber { text } }
 
 fn read_levels(readings: [Reading]) -> Series {
-  Series.of(readings, time: it => it.day, value: it => it.level.to_int() else fail Unreadable {})
+  Series.of(readings, time: it => it.day, value: it => read_number(it.level))
 }
 
 test "a series keeps each item's position, time and value" {
@@ -12,21 +17,16 @@ test "a series keeps each item's position, time and value" {
 }
 
 test "the caller's own failure is passed on" {
-  expect read_levels([Reading { day: 3, level: "dry" }]) fails Unreadable {}
-}
-
-data BadDay { text: Text }
-
-fn read_days(days: [Str]) -> Series {
-  Series.of(days, time: text => text.to_int() else fail BadDay { text }, value: _ => 0)
+  expect read_levels([Reading { day: 3, level: "dry" }]) fails NotANumber { text: "dry" }
 }
 
 test "the first item that's wrong decides the failure" {
-  expect read_days(["2", "soon", "1", "late"]) fails BadDay { text: "soon" }
-  expect read_days(["2", "1", "soon"]) fails OutOfOrder { index: 1 }
+  days = ["2", "soon", "1", "late"]
+  expect Series.of(days, read_number, _ => 0) fails NotANumber { text: "soon" }
+  expect Series.of(["2", "1", "soon"], read_number, _ => 0) fails OutOfOrder { index: 1 }
 
   readings = [Reading { day: 3, level: "70" }, Reading { day: 4, level: "dry" }]
-  expect read_levels(readings) fails Unreadable {}
+  expect read_levels(readings) fails NotANumber { text: "dry" }
 }
 
 test "functions that keep state are called once for each item, in order" {
@@ -61,15 +61,13 @@ test "the first item that goes back in time is refused" (times: List<Int>) {
   expect Series.of(times, time => time, _ => 0).points.map(point => point.time) == times
 }
 
-data BadStep { text: Text }
-
 // Each item's time is the running total of the steps.
 fn read_steps(steps: [Str]) -> Series {
   var total = 0
   Series.of(
     steps,
     time: text => {
-      total += text.to_int() else fail BadStep { text }
+      total += read_number(text)
       total
     },
     value: _ => 0,
@@ -79,7 +77,7 @@ fn read_steps(steps: [Str]) -> Series {
 test "the first item that's wrong decides the failure, for a caller that keeps state" {
   expect read_steps(["5", "1", "-3", "-4"]) fails OutOfOrder { index: 2 }
   expect read_steps(["5", "-1", "soon"]) fails OutOfOrder { index: 1 }
-  expect read_steps(["5", "soon", "-1", "late"]) fails BadStep { text: "soon" }
+  expect read_steps(["5", "soon", "-1", "late"]) fails NotANumber { text: "soon" }
 }
 
 type Missing = no_step(Int) | no_change(Int)
