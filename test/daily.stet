@@ -2,16 +2,12 @@
 // more than two seconds.
 import falls { Episode, High, Series }
 import random
-import /tests/helpers { outline }
+import /tests/helpers { outline, series_of }
 
 const per_day = 96
 const day_count = 10_957
 const size = per_day * day_count
 const time_limit = 2s
-
-fn series_of(value: fn(Int) -> Int) -> Series {
-  Series.of(List.filled_by(size, at => Int(at)), at => at, value) catch e { panic("{e}") }
-}
 
 fn last_item(day: Int) -> Int { day * per_day + per_day - 1 }
 
@@ -31,7 +27,7 @@ fn daily_reports(series: Series, high: High, days: [Int]) -> List<List<Episode>>
 fn every_day() -> List<Int> { List.filled_by(day_count, day => Int(day)) }
 
 fn check_one_long_fall() {
-  series = series_of(at => 2_000_000 - at)
+  series = series_of(size, at => 2_000_000 - at)
   for high in [High.all_time, :last(2), :within(96)] {
     for days in [every_day(), every_day().reversed()] {
       for day, report in daily_reports(series, high, days) {
@@ -44,7 +40,7 @@ fn check_one_long_fall() {
 }
 
 fn check_sawtooth() {
-  reports = daily_reports(series_of(at => 100 - at % 2 * 10), :all_time, every_day())
+  reports = daily_reports(series_of(size, at => 100 - at % 2 * 10), :all_time, every_day())
   for day, report in reports {
     first_recovery = if day == 0 { 2 } else { day * per_day }
     is_right = report.size == (if day == 0 { 48 } else { 49 })
@@ -57,7 +53,7 @@ fn check_sawtooth() {
 }
 
 fn check_early_bottom() {
-  series = series_of(at => match at {
+  series = series_of(size, at => match at {
     0 => 100
     1 => 10
     else => 50
@@ -79,7 +75,7 @@ fn check_early_bottom() {
 // one long one. The days come in any order, and some of them twice.
 fn check_wandering(drift: Int) {
   var rng = random.new(1), level = 0
-  series = series_of(_ => {
+  series = series_of(size, _ => {
     level += rng.below(9) - 4 + drift
     level
   })
@@ -98,7 +94,7 @@ fn check_wandering(drift: Int) {
 
 // A report mustn't cost more for a longer period either. Each of these runs from the first item.
 fn check_long_periods() {
-  series = series_of(at => -at)
+  series = series_of(size, at => -at)
   start = Clock.monotonic()
   history = series.history()
   for day in every_day() {

@@ -2,6 +2,7 @@
 // prints how long each shape took.
 import falls { High, Series }
 import random
+import /tests/helpers { daily }
 
 const size = 1_000_000
 
@@ -19,9 +20,8 @@ fn values_of(shape: Shape) -> List<Int> {
   })
 }
 
-fn check(values: [Int]) {
-  times = List.filled_by(size, at => Int(at))
-  series = Series.of(times, at => at, at => values[at])
+fn check_amounts(values: [Int]) {
+  series = daily(values)
 
   // With no limit, the best rises take in every step up.
   var climbed = 0
@@ -44,6 +44,7 @@ fn check(values: [Int]) {
 }
 
 // The same shape, stretched and lifted above zero, so that a product of two values needs 128 bits.
+// Here all the items have the same time.
 fn check_percentages(values: [Int]) {
   series = Series.of(values, _ => 0, value => (value + size + 1) * (1 << 42))
 
@@ -67,11 +68,10 @@ fn check_percentages(values: [Int]) {
 }
 
 fn check_periods(values: [Int]) {
-  times = List.filled_by(size, at => Int(at))
-  series = Series.of(times, at => at, at => values[at])
+  series = daily(values)
 
   // This period stops an item early, so an episode that's cut short has the most to look through.
-  earlier = Series.of(times[..size - 1], at => at, at => values[at])
+  earlier = daily(values[..size - 1])
   for high in [High.all_time, :within(size / 10), :last(1)] {
     report = series.episodes_between(0, size - 2, high)
     if report != earlier.episodes(high) { panic("a later item changed the report") }
@@ -79,18 +79,17 @@ fn check_periods(values: [Int]) {
   }
 }
 
+fn print_time<E>(title: Str, check: fn() fails E) {
+  start = Clock.monotonic()
+  check()
+  Console.print("{title}: {Clock.monotonic() - start}")
+}
+
 fn main() {
   for shape in Shape.all {
-    start = Clock.monotonic()
-    check(values_of(shape))
-    Console.print("{shape.name}: {Clock.monotonic() - start}")
-
-    halfway = Clock.monotonic()
-    check_percentages(values_of(shape))
-    Console.print("{shape.name}, by percentage: {Clock.monotonic() - halfway}")
-
-    periods_start = Clock.monotonic()
-    check_periods(values_of(shape))
-    Console.print("{shape.name}, by period: {Clock.monotonic() - periods_start}")
+    values = values_of(shape)
+    print_time("{shape.name}, by amount", () => check_amounts(values))
+    print_time("{shape.name}, by percentage", () => check_percentages(values))
+    print_time("{shape.name}, by period", () => check_periods(values))
   }
 }

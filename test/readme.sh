@@ -1,13 +1,6 @@
 #!/bin/sh
 # Runs each of README.md's programs in a caller's project. Each has to print what its comments say.
-set -eu
-package=$PWD
-project=$(mktemp -d)
-trap 'rm -rf "$project"' EXIT
-cd "$project"
-stet new user tool empty > /dev/null
-cd user
-stet add "$package" local/falls > /dev/null
+. test/caller_project.sh
 
 for number in $(seq "$(grep -c '^```stet$' "$package/README.md")"); do
   awk -v wanted="$number" '/^```$/ { inside = 0 } inside; /^```stet$/ { inside = ++seen == wanted }' \

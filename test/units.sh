@@ -1,14 +1,7 @@
 #!/bin/sh
 # Callers copy the expressions in README.md's table of units. So this passes each of them two items
 # that are the least step apart, and out of order, and expects a refusal.
-set -eu
-package=$PWD
-project=$(mktemp -d)
-trap 'rm -rf "$project"' EXIT
-cd "$project"
-stet new user tool empty > /dev/null
-cd user
-stet add "$package" local/falls > /dev/null
+. test/caller_project.sh
 
 advice() { grep "^| A $1 |" "$package/README.md" | cut -d '`' -f 2; }
 

@@ -2,10 +2,13 @@
 import falls { Episode, Move, Series }
 import random
 
-// A series whose times are 0, 1, 2 and so on.
-pub fn daily(values: [Int]) -> Series {
-  timed(List.filled_by(values.size, day => (Int(day), values[day])))
+// A series whose times are 0, 1, 2 and so on, with the value that the function gives for each.
+pub fn series_of(size: Size, value: fn(Int) -> Int) -> Series {
+  Series.of(List.filled_by(size, at => Int(at)), at => at, value) catch e { panic("{e}") }
 }
+
+// A series of these values, whose times are 0, 1, 2 and so on.
+pub fn daily(values: [Int]) -> Series { series_of(values.size, day => values[day]) }
 
 // A series of (time, value) pairs.
 pub fn timed(items: [(Int, Int)]) -> Series {
