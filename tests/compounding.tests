@@ -14,6 +14,12 @@ test "the best move by percentage needn't be the largest by amount" {
   expect positions(rises) == [(2, 3)] and readings(rises) == [10000]
 }
 
+test "a fall that's whole by amount may be cut in two by percentage" {
+  series = daily([100, 50, 60, 30, 1000, 900])
+  expect positions(series.best_falls(2)) == [(0, 3), (4, 5)]
+  expect positions(series.best_falls_by_percentage(2)) == [(0, 1), (2, 3)]
+}
+
 test "a higher limit cuts a rise at its dip, and stops when there's no more to gain" {
   series = daily([100, 200, 180, 400])
   whole = series.best_rises_by_percentage(1)

@@ -44,6 +44,9 @@ pub fn outline(episodes: [Episode]) -> List<Text> {
   })
 }
 
+// The position of each episode's peak.
+pub fn peaks(episodes: [Episode]) -> List<Int> { episodes.map(episode => Int(episode.peak.index)) }
+
 // The positions of each move's start and end.
 pub type Choice = List<(Int, Int)>
 

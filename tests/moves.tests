@@ -22,6 +22,11 @@ test "a fall has a positive amount, and a length in time" {
   expect positions([fall]) == [(1, 4)] and fall.amount() == 10 and fall.length() == 10
 }
 
+test "a move between items with the same time has no length" {
+  rises = timed([(7, 5), (7, 3), (7, 5), (7, 2)]).best_rises(1)
+  expect positions(rises) == [(1, 2)] and rises[0].amount() == 2 and rises[0].length() == 0
+}
+
 test "a series that never goes that way has no moves" {
   expect daily([]).best_rises(3).is_empty() and daily([7]).best_falls(3).is_empty()
   expect daily([5, 5, 2, 2]).best_rises(3).is_empty()

@@ -1,5 +1,5 @@
 import falls { Episode, NoPercentage }
-import ./helpers { daily }
+import ./helpers { daily, peaks }
 
 const most = Int.max_value()
 
@@ -39,8 +39,6 @@ test "the largest percentages are exact" {
   expect readings(daily([1, Int.min_value()]).episodes()) == [92233720368547758090000]
   expect readings(daily([most, Int.min_value()]).episodes()) == [20000]
 }
-
-fn peaks(episodes: [Episode]) -> List<Int> { episodes.map(episode => Int(episode.peak.index)) }
 
 test "an early crash outranks a mild recent dip, though not by amount" {
   episodes = daily([100, 50, 1000, 900, 1000]).episodes()

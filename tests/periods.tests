@@ -1,5 +1,5 @@
-import falls { Episode, High, Series }
-import ./helpers { all_lists, daily, outline, random_walk, timed }
+import falls { Episode, High, NoPercentage, Series }
+import ./helpers { all_lists, daily, outline, peaks, random_walk, timed }
 
 const three_dips: [Int] = [100, 80, 100, 90, 110, 105, 110]
 const slow_climb: [Int] = [100, 70, 80, 90, 95, 100]
@@ -85,6 +85,69 @@ test "a history reports periods that overlap, repeat or come in any order" {
 
   empty = daily([]).history()
   expect periods.all(((first, last)) => empty.episodes_between(first, last).is_empty())
+}
+
+// The period's report, which has to be the same alone and from a History.
+fn report_of(series: Series, first: Int, last: Int, high: High = :all_time) -> List<Episode> {
+  alone = series.episodes_between(first, last, high)
+  expect series.history(high).episodes_between(first, last) == alone
+  alone
+}
+
+test "a recovery across a gap belongs to the period after the gap" {
+  series = timed([(0, 100), (1, 10), (40, 11)])
+  episodes = series.episodes(:within(39))
+  expect outline(episodes) == ["0 1 2 recovered"] and not episodes[0].regained_peak()
+  expect outline(series.episodes(:within(40))) == ["0 1 2 open"]
+  expect report_of(series, 40, 40, :within(39)) == episodes
+  expect report_of(series, 2, 39, :within(39)).is_empty()
+}
+
+test "an episode that's cut short is sifted by its depth so far" {
+  series = daily([100, 95, 50, 100])
+  shallow = report_of(series, 0, 1)
+  expect outline(shallow) == ["0 1 1 open"] and shallow[0].basis_points() == 500
+  expect falls.sift_by_percentage(shallow, 1000).is_empty()
+
+  deep = report_of(series, 0, 2)
+  expect outline(deep) == ["0 2 2 open"] and deep[0].basis_points() == 5000
+  expect falls.sift_by_percentage(deep, 1000) == deep
+}
+
+test "an episode that's cut short is ranked by its length so far" {
+  series = daily([10, 9, 9, 10, 8, 8, 8, 8, 10])
+  ranked = [5, 6, 7].map(last => falls.longest_first(report_of(series, 0, last)))
+  expect ranked.map(peaks) == [[0, 3], [0, 3], [3, 0]]
+  expect ranked.map(episodes => episodes.map(it => it.length())) == [[3, 2], [3, 3], [4, 3]]
+}
+
+test "a period's ranking by percentage is only refused for one of its own episodes" {
+  series = daily([0, -5, 10, 8, 10])
+  ranked = falls.deepest_first_by_percentage(report_of(series, 3, 4))
+  expect ranked.map(it => it.basis_points()) == [2000]
+  expect falls.deepest_first_by_percentage(report_of(series, 2, 4)) fails NoPercentage { index: 0 }
+}
+
+test "items that all have the same time still make episodes" {
+  series = timed([(7, 5), (7, 3), (7, 5), (7, 2)])
+  high: High = each(High.all_time, :within(1))
+  episodes = series.episodes(high)
+  expect outline(episodes) == ["0 1 2 recovered", "2 3 3 open"]
+  expect episodes.map(it => it.length()) == [0, 0]
+  expect report_of(series, 7, 7, high) == episodes
+}
+
+test "two histories of one series each keep to their own high" {
+  series = daily([100, 40, 50, 60, 55, 70])
+  all_time = series.history()
+  recent = series.history(:last(2))
+  for _ in 0..3 {
+    expect outline(all_time.episodes_between(4, 4)) == ["0 1 4 open"]
+    expect outline(recent.episodes_between(4, 4)) == ["3 4 4 open"]
+  }
+
+  expect outline(series.episodes_between(4, 4)) == ["0 1 4 open"]
+  expect outline(series.episodes_between(4, 4, :last(2))) == ["3 4 4 open"]
 }
 
 // A slow version, which cuts nothing short. It finds the episodes as they'd have been found at the

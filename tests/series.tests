@@ -29,6 +29,12 @@ test "the first item that's wrong decides the failure" {
   expect read_levels(readings) fails NotANumber { text: "dry" }
 }
 
+test "an item that can't be read gives the caller's failure, even if it goes back in time too" {
+  first = Reading { day: 5, level: "70" }
+  expect read_levels([first, Reading { day: 3, level: "dry" }]) fails NotANumber { text: "dry" }
+  expect read_levels([first, Reading { day: 3, level: "60" }]) fails OutOfOrder { index: 1 }
+}
+
 test "functions that keep state are called once for each item, in order" {
   var day = 0, balance = 0
   series = Series.of(
