@@ -75,9 +75,7 @@ pub fn Series.episodes(self, high: High = :all_time) -> List<Episode> {
   }
 
   // Episodes never overlap, though one's recovery may be the next one's peak.
-  claim every later in 0..result.size {
-    every earlier in 0..later { result[earlier].end.index <= result[later].peak.index }
-  }
+  claim follow_one_another(result)
 
   // No fall is missed.
   claim every at in 0..@points.size { is_at_high(@points, high, at) or is_covered(result, at) }
@@ -124,21 +122,21 @@ pub fn Series.episodes(self, high: High = :all_time) -> List<Episode> {
   episodes
 }
 
-// Follows the fall that begins after `start`, until it recovers or the series ends.
-fn Series.episode_from(self, start: Size, at_high: [Bool], high: ProofOnly<High>) -> Episode {
-  require start + 1 < @points.size, at_high.size == @points.size
+// Follows the fall that begins after the item `peak_at`, until it recovers or the series ends.
+fn Series.episode_from(self, peak_at: Size, at_high: [Bool], high: ProofOnly<High>) -> Episode {
+  require peak_at + 1 < @points.size, at_high.size == @points.size
   proved require every at in 0..@points.size { at_high[at] == is_at_high(@points, high, at) }
-  proved require at_high[start] and not at_high[start + 1]
-  claim result.end.index > start
-  claim result.peak.index == start and is_episode(@points, high, result)
+  proved require at_high[peak_at] and not at_high[peak_at + 1]
+  claim result.end.index > peak_at
+  claim result.peak.index == peak_at and is_episode(@points, high, result)
   claim stays_below_peak(@points, result)
 
-  peak = @points[start]
-  var bottom = @points[start + 1]
-  for at in start + 2..@points.size {
-    invariant start < bottom.index < at and bottom == @points[bottom.index]
-    invariant is_first_lowest(@points, start, at - 1, bottom)
-    invariant every i in start + 1..at { not is_recovery(@points, high, start, i) }
+  peak = @points[peak_at]
+  var bottom = @points[peak_at + 1]
+  for at in peak_at + 2..@points.size {
+    invariant peak_at < bottom.index < at and bottom == @points[bottom.index]
+    invariant is_first_lowest(@points, peak_at, at - 1, bottom)
+    invariant every i in peak_at + 1..at { not is_recovery(@points, high, peak_at, i) }
 
     point = @points[at]
 
@@ -217,6 +215,13 @@ pub spec fn stays_below_peak(points: [Point], episode: Episode) -> Bool {
 pub spec fn is_first_lowest(points: [Point], first: Int, last: Int, bottom: Point) -> Bool {
   0 <= first and last < points.size and every at in first..last + 1 {
     bottom.value <= points[at].value and if at < bottom.index { bottom.value < points[at].value }
+  }
+}
+
+// The episodes are in order and don't overlap: each ends no later than the next one's peak.
+pub spec fn follow_one_another(episodes: [Episode]) -> Bool {
+  every later in 0..episodes.size {
+    every earlier in 0..later { episodes[earlier].end.index <= episodes[later].peak.index }
   }
 }
 

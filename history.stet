@@ -1,12 +1,15 @@
-// Reports many periods of one series.
+// Reports many periods of one series, by doing once the work that periods.stet does for each. Every
+// report is proved to be the one that `Series.episodes_between` gives.
 
 part of falls
 
 // A series' past against one high, from which any number of periods can be reported.
 pub type History {
   series: Series,
-  high: High,
   episodes: List<Episode>,
+
+  // Only the claims read this, to say which high the episodes go by.
+  high: ProofOnly<High>,
 
   // For each item of an episode after its peak, the index of the episode's bottom up to that item.
   // Without these, cutting a long episode short would mean reading all of it, for every period.
@@ -25,19 +28,19 @@ pub fn Series.history(self, high: High = :all_time) -> History {
   episodes = @episodes(high)
   var bottoms = List.filled(@points.size, Size(0))
   for episode in episodes {
-    start = episode.peak.index + 1
-    var bottom = start
-    for at in start..episode.end.index + 1 {
-      invariant start <= bottom <= at and bottom <= episode.end.index
-      invariant is_first_lowest(@points, start, at - 1, @points[bottom])
-      invariant every i in start..at { is_bottom_at(@points, episode, i, bottoms[i]) }
+    after_peak = episode.peak.index + 1
+    var bottom = after_peak
+    for at in after_peak..episode.end.index + 1 {
+      invariant after_peak <= bottom <= at and bottom <= episode.end.index
+      invariant is_first_lowest(@points, after_peak, at - 1, @points[bottom])
+      invariant every i in after_peak..at { is_bottom_at(@points, episode, i, bottoms[i]) }
 
       if @points[at].value < @points[bottom].value { bottom = at }
       bottoms[at] = bottom
     }
   }
 
-  History { series: self, high, episodes, bottoms }
+  History { series: self, episodes, high: proof_only(high), bottoms }
 }
 
 // Returns the same report as `Series.episodes_between`, for the history's series and high. It takes
@@ -50,11 +53,11 @@ pub fn History.episodes_between(self, first: Int, last: Int) -> List<Episode> {
   (start, stop) = @series.items_between(first, last)
   if start >= stop { return [] }
 
-  episodes_among(@episodes, start, stop).map(episode => @as_of(episode, stop - 1))
+  episodes_among(@episodes, start, stop).map(episode => @look_up_as_of(episode, stop - 1))
 }
 
-// The episode as it stood at the item `at`, with its bottom looked up rather than searched for.
-fn History.as_of(self, episode: Episode, at: Size) -> Episode {
+// Returns the same as `Series.as_of`, but looks the bottom up instead of searching for it.
+fn History.look_up_as_of(self, episode: Episode, at: Size) -> Episode {
   require episode.peak.index < at < @series.points.size
   proved require @episodes.has(episode)
   claim result == @series.as_of(episode, at)

@@ -1,4 +1,9 @@
-// Reports the episodes of one period.
+// Reports the episodes of one period, straight from the series.
+//
+// history.stet gives the same reports faster, when there are many. A single report doesn't make a
+// History, because copying the series and noting a bottom for every item would slow it down. This
+// is also the version that a History is proved against, so the two each cut an episode short in
+// their own way, and should stay apart.
 
 part of falls
 
@@ -51,10 +56,7 @@ pub fn Series.episodes_between(
   }
 
   // Episodes never overlap, and no fall in the period is missed.
-  claim every later in 0..result.size {
-    every earlier in 0..later { result[earlier].end.index <= result[later].peak.index }
-  }
-
+  claim follow_one_another(result)
   claim every at, point in @points {
     if first <= point.time <= last { is_at_high(@points, high, at) or is_covered(result, at) }
   }
@@ -65,11 +67,11 @@ pub fn Series.episodes_between(
   episodes = @episodes(high)
   kept = episodes_among(episodes, start, stop)
 
-  // The period's items are consecutive, so an episode's two ends show whether it has one of them.
+  // The period's items are just those in start..stop, so these two filters keep the same episodes.
   proof filter_same(
     episodes,
     episode => belongs(@points, episode, first, last),
-    episode => episode.peak.index + 1 < stop and episode.end.index >= start,
+    episode => has_item_in(episode, start, stop),
   )
   kept.map(episode => @as_of(episode, stop - 1))
 }
@@ -86,19 +88,16 @@ fn Series.items_between(self, first: Int, last: Int) -> (Size, Size) {
 fn episodes_among(episodes: [Episode], start: Size, stop: Size) -> [Episode] {
   require start < stop
   proved require every episode in episodes { episode.peak.index < episode.end.index }
-  proved require every later in 0..episodes.size {
-    every earlier in 0..later { episodes[earlier].end.index <= episodes[later].peak.index }
-  }
-
-  claim result == episodes.filter(it => it.peak.index + 1 < stop and it.end.index >= start)
+  proved require follow_one_another(episodes)
+  claim result == episodes.filter(episode => has_item_in(episode, start, stop))
 
   from = episodes.partition_point(episode => episode.end.index < start)
   to = episodes.partition_point(episode => episode.peak.index + 1 < stop)
-  proof filter_run(episodes, it => it.peak.index + 1 < stop and it.end.index >= start, from, to)
+  proof filter_run(episodes, episode => has_item_in(episode, start, stop), from, to)
   episodes[from..to]
 }
 
-// The episode as it stood at the item `at`.
+// The episode as it stood at the item `at`. This searches its items for the bottom.
 fn Series.as_of(self, episode: Episode, at: Size) -> Episode {
   require episode.peak.index < at < @points.size
   claim if episode.end.index <= at {
@@ -125,6 +124,12 @@ pub spec fn belongs(points: [Point], episode: Episode, first: Int, last: Int) ->
   any at, point in points {
     episode.peak.index < at <= episode.end.index and first <= point.time <= last
   }
+}
+
+// One of the episode's items after its peak is in start..stop, if that isn't empty. Both are runs
+// of items, so their ends show whether they meet.
+spec fn has_item_in(episode: Episode, start: Int, stop: Int) -> Bool {
+  episode.peak.index + 1 < stop and episode.end.index >= start
 }
 
 // The item is the last one that's no later than `time`.
