@@ -55,7 +55,10 @@ pub fn positions(moves: [Move]) -> Choice {
 }
 
 // Every way to choose separate moves among this many items.
+// allow(deep-input): the choices grow so fast that no test can ask for more than a few items.
 pub fn all_choices(size: Size) -> List<Choice> {
+  decreases size
+
   var choices: List<Choice> = [[]]
   for end in 0..size {
     for start in 0..end {
