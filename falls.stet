@@ -13,10 +13,10 @@ part history
 part moves
 part percentages
 part compounding
-part proofs/periods
-part proofs/moves
-part proofs/ties
-part proofs/products
+part proofs/falls/periods
+part proofs/falls/moves
+part proofs/falls/ties
+part proofs/falls/products
 
 // One of the caller's items. `index` is its position in the list that was given to `Series.of`.
 pub data Point { index: Size, time: Int, value: Int }

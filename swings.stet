@@ -7,8 +7,13 @@
 //
 // The parts below prove that, and are best read in the order that they're listed.
 
-part proofs/scores, proofs/layout, proofs/nesting, proofs/ceiling, proofs/steps, proofs/choice
-part proofs/ratios
+part proofs/swings/scores
+part proofs/swings/layout
+part proofs/swings/nesting
+part proofs/swings/ceiling
+part proofs/swings/steps
+part proofs/swings/choice
+part proofs/swings/ratios
 
 pub type Limit = Int where it >= 0
 

@@ -2,7 +2,7 @@
 
 part of falls
 
-import ./logarithm
+import ../logarithm
 
 // The logarithms of the values, which are upside down for falls.
 spec fn log_heights(points: [Point], direction: Direction) -> [Int] {

@@ -2,7 +2,7 @@
 
 part of swings
 
-import ./logarithm
+import ../logarithm
 
 // No product of up to `count` Ints is greater.
 pub spec fn largest_product(count: Int) -> Int { Int.max_value().power(count) }
