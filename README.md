@@ -249,7 +249,7 @@ For `Series.of`:
 - It always ends, and never panics.
 
 **Where the proofs stop.**
-- `Series.of` is proved with stand-ins for your two functions, in proved.stet. They can give any time and value, or fail, at any call, so they cover whatever state you keep. A panic or an endless loop in your own functions isn't covered.
+- `Series.of` is proved with stand-ins for your two functions, in proofs/callers/stand_ins.stet. They can give any time and value, or fail, at any call, so they cover whatever state you keep. A panic or an endless loop in your own functions isn't covered.
 - The stand-ins fail with types of their own. That an `OutOfOrder` from inside your function is passed on unchanged is only tested, and what's proved of a refusal's index doesn't hold for that one.
 - All the proofs assume that memory doesn't run out. They rely on the claims of Stet's standard library, such as those of its sort.
 

@@ -1,11 +1,12 @@
 # A guide to the proofs
-None of this folder is in a caller's program. The claims that callers rely on are beside the code, with the definitions that they use. These are the lemmas behind them.
+None of this folder is in a caller's program. The claims that callers rely on are beside the code, with the definitions that they use. These are the lemmas behind them, and the claims about how the package may be called.
 
 | Where | What it is |
 |-|-|
 | swings/ | Parts of the module `swings`, which prove its search for the best rises in a plain list of heights. |
 | falls/ | Parts of the module `falls`. periods.stet has one lemma for a period's report, and the rest carry the search's result over to a series' moves. |
 | logarithm.stet | A module of its own, which both of those import. Its logarithm in whole numbers lets a proof about sums serve for products. |
+| callers/ | Two modules that call the package as a user might. stand_ins.stet proves `Series.of` for any functions, and any_number.stet that no call has a hidden limit. Stet finds them through proved.stet, at the top. |
 | found/ | What `stet prove` saved from its long searches. Commit what it changes there. |
 
 ## Why the chosen moves are the best
