@@ -5,8 +5,11 @@
 // which cuts the rise around it in two. Either way there's one more rise. No swing is larger than
 // the one around it, so the best choice is just the largest swings.
 //
-// The parts below prove that, and are best read in the order that they're listed.
+// So a search has three stages: `find_swings`, a ranking, and `choose_first`. `find_rises` ranks
+// the swings by size, and the part in swings_by_ratio.stet ranks them by ratio, for the greatest
+// product. The other parts prove all this, and proofs/README.md is a guide to them.
 
+part swings_by_ratio
 part proofs/swings/scores
 part proofs/swings/layout
 part proofs/swings/nesting
@@ -20,7 +23,8 @@ pub type Limit = Int where it >= 0
 // Two positions in the heights.
 pub data Span { start: Size, end: Size }
 
-// The heights on another scale, such as that of their logarithms. Only the proofs use it.
+// The heights that a total is measured in, which only the proofs use. They're the searched heights
+// themselves, or others in the same order, such as their logarithms.
 pub spec data Scale { heights: List<Int> }
 
 type Swing { span: Span, size: u64 }
@@ -36,68 +40,6 @@ pub fn find_rises(heights: [Int], limit: Limit) -> List<Span> {
   // A swing mustn't be chosen without the one around it, which may be no larger, but starts first.
   swings.sort_by(swing => (-i128(swing.size), swing.span.start))
   choose_first(swings, heights.size, limit, scale)
-}
-
-// Chooses at most `limit` rises, whose ratios have the greatest product. The heights are the
-// values, either way up.
-//
-// That's the same search on the values' logarithms. They're in the same order as the values, so
-// they have the same swings, and only the ranking of those differs.
-pub fn find_rises_by_ratio(
-  heights: [Int],
-  values: [Int],
-  limit: Limit,
-  scale: ProofOnly<Scale>,
-) -> List<Span> {
-  proved require every value in values { value > 0 }
-  proved require have_same_gaps(heights, values), have_same_gaps(scale.heights, logs_of(values))
-  proved require have_same_order(heights, scale.heights)
-  claim result.size <= limit and are_separate(result, heights.size)
-  claim is_top_score(scale.heights, limit, score(scale.heights, result))
-
-  swings = find_swings(heights, scale)
-  proof ratios_rank_as_logs(heights, values, scale.heights, swings)
-  choose_first(rank_by_ratio(swings, values, scale), heights.size, limit, scale)
-}
-
-fn rank_by_ratio(swings: [Swing], values: [Int], scale: ProofOnly<Scale>) -> List<Swing> {
-  proved require values.size == scale.heights.size, are_swings(scale.heights, swings)
-  proved require every a in swings {
-    every b in swings { ratios_match_logs(values, scale.heights, a, b) }
-  }
-
-  claim is_permutation(result, swings) and are_ranked(scale.heights, result)
-
-  var ratios = swings.map(swing => SwingRatio {
-    swing,
-    low: min(values[swing.span.start], values[swing.span.end]),
-  })
-
-  prove every a in ratios {
-    every b in ratios {
-      a.ranks_before(b) == ranks_before(scale.heights, a.swing, b.swing)
-    }
-  }
-
-  ratios.sort_with((a, b) => a.ranks_before(b))
-  ranked = ratios.map(ratio => ratio.swing)
-  prove is_permutation(ranked, swings)
-  prove are_swings(scale.heights, ranked)
-  prove every j in 0..ranked.size {
-    every i in 0..j { not ranks_before(scale.heights, ranked[j], ranked[i]) }
-  }
-
-  ranked
-}
-
-// A swing's size over `low`, which is the lower of the values at its ends.
-type SwingRatio { swing: Swing, low: Int }
-
-// The greater ratio goes first. As with amounts, the first to start wins a tie.
-fn SwingRatio.ranks_before(self, other: SwingRatio) -> Bool {
-  ours = i128(@swing.size) * other.low
-  theirs = i128(other.swing.size) * @low
-  ours > theirs or (ours == theirs and @swing.span.start < other.swing.span.start)
 }
 
 // Returns the rises that the first `limit` swings make.
