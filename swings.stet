@@ -31,7 +31,7 @@ type Swing { span: Span, size: u64 }
 
 // Chooses at most `limit` rises, in order. It takes O(n log n) time, whatever the limit is.
 pub fn find_rises(heights: [Int], limit: Limit) -> List<Span> {
-  claim result.size <= limit and are_separate(result, heights.size)
+  claim result.size <= limit and are_separate_spans(result, heights.size)
   claim is_top_score(heights, limit, score(heights, result))
 
   scale: ProofOnly<Scale> = proof_only(Scale { heights })
@@ -47,7 +47,7 @@ fn choose_first(swings: [Swing], size: Size, limit: Limit, scale: ProofOnly<Scal
   proved require size == scale.heights.size
   proved require are_swings(scale.heights, swings), are_ranked(scale.heights, swings)
   proved require take_turns(scale.heights, swings), are_ceiling(scale.heights, swings)
-  claim result.size <= limit and are_separate(result, size)
+  claim result.size <= limit and are_separate_spans(result, size)
   claim is_top_score(scale.heights, limit, score(scale.heights, result))
 
   var is_turn = List.filled(size, false)
@@ -64,7 +64,7 @@ fn choose_first(swings: [Swing], size: Size, limit: Limit, scale: ProofOnly<Scal
 
 // In order, the ends of the chosen swings are by turns a rise's start and its end.
 fn pair_up(is_turn: [Bool]) -> List<Span> {
-  claim 2 * result.size <= is_turn.count_of(true) and are_separate(result, is_turn.size)
+  claim 2 * result.size <= is_turn.count_of(true) and are_separate_spans(result, is_turn.size)
   claim every scale: Scale {
     whole = tally(scale.heights, is_turn, is_turn.size)
     whole.is_rising or score(scale.heights, result) == whole.score
@@ -73,7 +73,8 @@ fn pair_up(is_turn: [Bool]) -> List<Span> {
   var rises = List<Span>(), started: Size? = none
   for at in 0..is_turn.size {
     invariant 2 * rises.size + Int(started is not none) == is_turn[..at].count_of(true)
-    invariant are_separate(rises, started else at) and if started is some(start) { start < at }
+    invariant are_separate_spans(rises, started else at)
+      and if started is some(start) { start < at }
     invariant every scale: Scale {
       pending = if started is some(start) { start_score(scale.heights, start) } else { 0 }
       tally(scale.heights, is_turn, at)
@@ -163,7 +164,7 @@ fn add_swing(edit swings: List<Swing>, heights: [Int], span: Span) {
 }
 
 // Each span starts before it ends, and they're in order, share no position and end before `size`.
-pub spec fn are_separate(spans: [Span], size: Int) -> Bool {
+pub spec fn are_separate_spans(spans: [Span], size: Int) -> Bool {
   every at, span in spans {
     span.start < span.end < size and (at == 0 or spans[at - 1].end < span.start)
   }

@@ -22,7 +22,7 @@ pub fn find_rises_by_ratio(
   proved require every value in values { value > 0 }
   proved require have_same_gaps(heights, values), have_same_gaps(scale.heights, logs_of(values))
   proved require have_same_order(heights, scale.heights)
-  claim result.size <= limit and are_separate(result, heights.size)
+  claim result.size <= limit and are_separate_spans(result, heights.size)
   claim is_top_score(scale.heights, limit, score(scale.heights, result))
 
   swings = find_swings(heights, scale)
@@ -45,7 +45,7 @@ fn rank_by_ratio(swings: [Swing], values: [Int], scale: ProofOnly<Scale>) -> Lis
 
   prove every a in ratios {
     every b in ratios {
-      a.ranks_before(b) == ranks_before(scale.heights, a.swing, b.swing)
+      a.ranks_before(b) == ranks_before_on_logs(scale.heights, a.swing, b.swing)
     }
   }
 
@@ -54,7 +54,9 @@ fn rank_by_ratio(swings: [Swing], values: [Int], scale: ProofOnly<Scale>) -> Lis
   prove is_permutation(ranked, swings)
   prove are_swings(scale.heights, ranked)
   prove every j in 0..ranked.size {
-    every i in 0..j { not ranks_before(scale.heights, ranked[j], ranked[i]) }
+    every i in 0..j {
+      not ranks_before_on_logs(scale.heights, ranked[j], ranked[i])
+    }
   }
 
   ranked

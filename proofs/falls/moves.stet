@@ -5,12 +5,12 @@
 
 part of falls
 
-spec fn climb(move: Move, heights: [Int]) -> Int {
+spec fn move_climb(move: Move, heights: [Int]) -> Int {
   (heights.get(move.end.index) else 0) - (heights.get(move.start.index) else 0)
 }
 
 spec fn total_climb(moves: [Move], heights: [Int]) -> Int {
-  moves.sum(move => climb(move, heights))
+  moves.sum(move => move_climb(move, heights))
 }
 
 spec fn climbs_most(points: [Point], heights: [Int], limit: Limit, moves: [Move]) -> Bool {
@@ -22,15 +22,20 @@ spec fn climbs_most(points: [Point], heights: [Int], limit: Limit, moves: [Move]
 }
 
 spec fn move_score(move: Move, heights: [Int]) -> Int {
-  climb(move, heights) * (1 << 384) - (1 << 256) - move.end.index * (1 << 128) + move.start.index
+  move_climb(move, heights) * (1 << 384)
+    - (1 << 256)
+    - move.end.index * (1 << 128)
+    + move.start.index
 }
 
-spec fn score(moves: [Move], heights: [Int]) -> Int { moves.sum(move => move_score(move, heights)) }
+spec fn total_score(moves: [Move], heights: [Int]) -> Int {
+  moves.sum(move => move_score(move, heights))
+}
 
 spec fn scores_most(points: [Point], heights: [Int], limit: Limit, moves: [Move]) -> Bool {
   moves.size <= min(limit, 1 << 48) and are_separate(points, moves) and every rival: List<Move> {
     if rival.size <= limit and are_separate(points, rival) {
-      score(rival, heights) <= score(moves, heights)
+      total_score(rival, heights) <= total_score(moves, heights)
     }
   }
 }
@@ -40,7 +45,7 @@ spec fn spans_of(moves: [Move]) -> [swings.Span] {
 }
 
 proof fn scores_agree(heights: [Int], moves: [Move]) {
-  claim score(moves, heights) == swings.score(heights, spans_of(moves))
+  claim total_score(moves, heights) == swings.score(heights, spans_of(moves))
   decreases moves.size
 
   if moves.size > 0 { scores_agree(heights, moves[..moves.size - 1]) }
@@ -58,7 +63,7 @@ proof fn top_spans_are_top_moves(points: [Point], heights: [Int], limit: Limit, 
   // Any rival moves are rival spans too.
   prove every rival: List<Move> {
     if rival.size <= limit and are_separate(points, rival) {
-      score(rival, heights) <= score(moves, heights)
+      total_score(rival, heights) <= total_score(moves, heights)
     }
   }
 }
@@ -68,7 +73,7 @@ spec fn sum_of_starts(moves: [Move]) -> Int { moves.sum(move => move.start.index
 
 // No part of a score can make up for the part before it.
 proof fn score_in_parts(moves: [Move], heights: [Int]) {
-  claim score(moves, heights)
+  claim total_score(moves, heights)
     == total_climb(moves, heights) * (1 << 384)
       - moves.size * (1 << 256)
       - sum_of_ends(moves) * (1 << 128)
@@ -97,7 +102,7 @@ proof fn top_score_is_best(points: [Point], heights: [Int], limit: Limit, moves:
 // Leaving out a move that gains nothing would raise the score.
 proof fn top_moves_all_gain(points: [Point], heights: [Int], limit: Limit, moves: [Move]) {
   require scores_most(points, heights, limit, moves)
-  claim every at in 0..moves.size { climb(moves[at], heights) > 0 } by {
+  claim every at in 0..moves.size { move_climb(moves[at], heights) > 0 } by {
     prove are_separate(points, moves.without(at))
   }
 }
@@ -110,7 +115,10 @@ proof fn top_spans_are_best(points: [Point], heights: [Int], limit: Limit, moves
   require every at, point in points { point.index == at }
   require keeps_flats(points, heights)
   require swings.is_top_score(heights, limit, swings.score(heights, spans_of(moves)))
-  claim every move in moves { climb(move, heights) > 0 and has_no_flat_end(points, move) }
+  claim every move in moves {
+    move_climb(move, heights) > 0 and has_no_flat_end(points, move)
+  }
+
   claim climbs_most(points, heights, limit, moves)
   claim wins_equal_climbs(points, heights, limit, moves)
 

@@ -125,7 +125,7 @@ spec fn keeps_flats(points: [Point], heights: [Int]) -> Bool {
 // Trimming a flat end off a move would raise the score.
 proof fn top_move_is_trim(points: [Point], heights: [Int], limit: Limit, moves: [Move], at: Int) {
   require scores_most(points, heights, limit, moves), every i, point in points { point.index == i }
-  require keeps_flats(points, heights), 0 <= at < moves.size, climb(moves[at], heights) > 0
+  require keeps_flats(points, heights), 0 <= at < moves.size, move_climb(moves[at], heights) > 0
   claim has_no_flat_end(points, moves[at])
 
   Move { start, end } = moves[at]
@@ -133,7 +133,7 @@ proof fn top_move_is_trim(points: [Point], heights: [Int], limit: Limit, moves: 
   ends_sooner = moves.with_item_at(at, Move { start, end: points[end.index - 1] })
   if start.index + 1 < end.index {
     prove are_separate(points, starts_later) and are_separate(points, ends_sooner)
-    prove score(starts_later, heights) <= score(moves, heights)
-    prove score(ends_sooner, heights) <= score(moves, heights)
+    prove total_score(starts_later, heights) <= total_score(moves, heights)
+    prove total_score(ends_sooner, heights) <= total_score(moves, heights)
   }
 }

@@ -45,7 +45,7 @@ proof fn earnings_only_grow(heights: [Int], fee: Fee, fewer: Int, more: Int) {
 
 // After their fees, no rises within the first `count` heights make more than `earnings` says.
 proof fn no_choice_makes_more(heights: [Int], fee: Fee, rises: [Span], count: Int) {
-  require 0 <= count and are_separate(rises, heights.size)
+  require 0 <= count and are_separate_spans(rises, heights.size)
   require if rises.last() is some(last) { last.end < count }
   claim score(heights, rises) - fee.amount * rises.size <= earnings(heights, fee, count).finished
   decreases rises.size

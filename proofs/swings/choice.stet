@@ -24,7 +24,7 @@ spec fn tally(heights: [Int], is_turn: [Bool], at: Int) -> Tally {
 }
 
 // The score of the feet and tops before `at`, of the swings that are worth the fee.
-spec fn worth_before(heights: [Int], swings: [Swing], fee: Fee, at: Int) -> Int {
+spec fn total_worth_before(heights: [Int], swings: [Swing], fee: Fee, at: Int) -> Int {
   swings.sum(swing => if swing.worth(heights) > fee.amount {
     swing.worth_before(heights, at)
   } else {
@@ -42,7 +42,8 @@ proof fn one_turn_at_most(heights: [Int], swings: [Swing], fee: Fee, at: Int) {
   require are_swings(heights, swings)
 
   spec opened = under_way(heights, swings, fee, at + 1) - under_way(heights, swings, fee, at)
-  spec added = worth_before(heights, swings, fee, at + 1) - worth_before(heights, swings, fee, at)
+  spec added =
+    total_worth_before(heights, swings, fee, at + 1) - total_worth_before(heights, swings, fee, at)
   claim if any swing in swings { swing.worth(heights) > fee.amount and swing.turns_at(at) } {
     (opened == 1 and added == start_score(heights, at))
       or (opened == -1 and added == end_score(heights, at))
@@ -64,7 +65,7 @@ proof fn tally_is_worth(heights: [Int], swings: [Swing], fee: Fee, is_turn: [Boo
       is_turn[i] == any swing in swings { swing.worth(heights) > fee.amount and swing.turns_at(i) }
     }
 
-  claim tally(heights, is_turn, at).score == worth_before(heights, swings, fee, at)
+  claim tally(heights, is_turn, at).score == total_worth_before(heights, swings, fee, at)
   claim Int(tally(heights, is_turn, at).is_rising) == under_way(heights, swings, fee, at)
   decreases at
 
@@ -79,7 +80,7 @@ proof fn worth_in_all(heights: [Int], swings: [Swing], fee: Fee, count: Int) {
   require 0 <= count, every swing in swings { is_swing(heights, swing) }
   require every i, swing in swings { (swing.worth(heights) > fee.amount) == (i < count) }
   claim under_way(heights, swings, fee, heights.size) == 0
-  claim worth_before(heights, swings, fee, heights.size)
+  claim total_worth_before(heights, swings, fee, heights.size)
     == surplus(heights, swings, fee) + fee.amount * min(count, swings.size)
   decreases swings.size
 
@@ -101,7 +102,7 @@ proof fn first_swings_score_most(heights: [Int], swings: [Swing], limit: Limit, 
   // A rival makes no more than the surplus after its fees, and it pays at most `limit` of them.
   prove whole.score == surplus(heights, swings, fee) + fee.amount * limit
   prove every rival: List<Span> {
-    if rival.size <= limit and are_separate(rival, heights.size) {
+    if rival.size <= limit and are_separate_spans(rival, heights.size) {
       score(heights, rival) <= whole.score
     }
   } by {

@@ -66,7 +66,7 @@ proof fn ratios_rank_as_logs(heights: [Int], values: [Int], logs: [Int], swings:
 }
 
 // The order that `find_rises` would sort the swings into, if it could be given the logarithms.
-spec fn ranks_before(logs: [Int], a: Swing, b: Swing) -> Bool {
+spec fn ranks_before_on_logs(logs: [Int], a: Swing, b: Swing) -> Bool {
   a.extent(logs) > b.extent(logs)
     or (a.extent(logs) == b.extent(logs) and a.span.start < b.span.start)
 }

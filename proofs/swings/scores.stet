@@ -9,7 +9,9 @@ part of swings
 // No choice of up to `limit` separate rises scores more than `top`.
 pub spec fn is_top_score(heights: [Int], limit: Int, top: Int) -> Bool {
   every rival: List<Span> {
-    if rival.size <= limit and are_separate(rival, heights.size) { score(heights, rival) <= top }
+    if rival.size <= limit and are_separate_spans(rival, heights.size) {
+      score(heights, rival) <= top
+    }
   }
 }
 
