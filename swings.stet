@@ -27,6 +27,7 @@ pub data Span { start: Size, end: Size }
 // themselves, or others in the same order, such as their logarithms.
 pub spec data Scale { heights: List<Int> }
 
+// A rise or a dip, and how far it goes up or down.
 type Swing { span: Span, size: u64 }
 
 // Chooses at most `limit` rises, in order. It takes O(n log n) time, whatever the limit is.
@@ -88,7 +89,8 @@ fn pair_up(is_turn: [Bool]) -> List<Span> {
   rises
 }
 
-// The search only compares heights, so its claims hold on any scale that keeps their order.
+// Returns every swing, in linear time and unranked. It only compares heights, so its claims hold on
+// any scale that keeps their order.
 fn find_swings(heights: [Int], scale: ProofOnly<Scale>) -> List<Swing> {
   spec scaled = scale.heights
 

@@ -30,6 +30,7 @@ pub fn find_rises_by_ratio(
   choose_first(rank_by_ratio(swings, values, scale), heights.size, limit, scale)
 }
 
+// Sorts the swings by their ratios, which is the order of their sizes on the scale.
 fn rank_by_ratio(swings: [Swing], values: [Int], scale: ProofOnly<Scale>) -> List<Swing> {
   proved require values.size == scale.heights.size, are_swings(scale.heights, swings)
   proved require every a in swings {

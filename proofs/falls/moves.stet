@@ -5,6 +5,12 @@
 
 part of falls
 
+// A proof's own lists may be any size, but no list in a Stet program is longer than this.
+const longest_list = 1 << 48
+
+// A Point's index is a Size, and no Size is larger than this.
+const largest_index = 1 << 56
+
 spec fn move_climb(move: Move, heights: [Int]) -> Int {
   (heights.get(move.end.index) else 0) - (heights.get(move.start.index) else 0)
 }
@@ -21,11 +27,9 @@ spec fn climbs_most(points: [Point], heights: [Int], limit: Limit, moves: [Move]
   }
 }
 
+// The same as `swings.rise_score`, for a move.
 spec fn move_score(move: Move, heights: [Int]) -> Int {
-  move_climb(move, heights) * (1 << 384)
-    - (1 << 256)
-    - move.end.index * (1 << 128)
-    + move.start.index
+  swings.weigh(move_climb(move, heights), count: 1, ends: move.end.index, starts: move.start.index)
 }
 
 spec fn total_score(moves: [Move], heights: [Int]) -> Int {
@@ -33,11 +37,13 @@ spec fn total_score(moves: [Move], heights: [Int]) -> Int {
 }
 
 spec fn scores_most(points: [Point], heights: [Int], limit: Limit, moves: [Move]) -> Bool {
-  moves.size <= min(limit, 1 << 48) and are_separate(points, moves) and every rival: List<Move> {
-    if rival.size <= limit and are_separate(points, rival) {
-      total_score(rival, heights) <= total_score(moves, heights)
+  moves.size <= min(limit, longest_list)
+    and are_separate(points, moves)
+    and every rival: List<Move> {
+      if rival.size <= limit and are_separate(points, rival) {
+        total_score(rival, heights) <= total_score(moves, heights)
+      }
     }
-  }
 }
 
 spec fn spans_of(moves: [Move]) -> [swings.Span] {
@@ -54,7 +60,7 @@ proof fn scores_agree(heights: [Int], moves: [Move]) {
 proof fn top_spans_are_top_moves(points: [Point], heights: [Int], limit: Limit, moves: [Move]) {
   require heights.size == points.size,
     are_separate(points, moves),
-    moves.size <= min(limit, 1 << 48)
+    moves.size <= min(limit, longest_list)
   require swings.is_top_score(heights, limit, swings.score(heights, spans_of(moves)))
   claim scores_most(points, heights, limit, moves)
 
@@ -71,15 +77,18 @@ proof fn top_spans_are_top_moves(points: [Point], heights: [Int], limit: Limit, 
 spec fn sum_of_ends(moves: [Move]) -> Int { moves.sum(move => move.end.index) }
 spec fn sum_of_starts(moves: [Move]) -> Int { moves.sum(move => move.start.index) }
 
-// No part of a score can make up for the part before it.
+// No part of a score can make up for the part before it. A choice has at most `longest_list`
+// moves, each with positions up to `largest_index`, so no sum of positions is over 2^104, and the
+// weights are 2^128 apart.
 proof fn score_in_parts(moves: [Move], heights: [Int]) {
-  claim total_score(moves, heights)
-    == total_climb(moves, heights) * (1 << 384)
-      - moves.size * (1 << 256)
-      - sum_of_ends(moves) * (1 << 128)
-      + sum_of_starts(moves)
-  claim 0 <= sum_of_ends(moves) <= moves.size * (1 << 56)
-  claim 0 <= sum_of_starts(moves) <= moves.size * (1 << 56)
+  claim total_score(moves, heights) == swings.weigh(
+    total_climb(moves, heights),
+    moves.size,
+    sum_of_ends(moves),
+    sum_of_starts(moves),
+  )
+  claim 0 <= sum_of_ends(moves) <= moves.size * largest_index
+  claim 0 <= sum_of_starts(moves) <= moves.size * largest_index
   decreases moves.size
 
   if moves.size > 0 { score_in_parts(moves[..moves.size - 1], heights) }
@@ -111,7 +120,7 @@ proof fn top_moves_all_gain(points: [Point], heights: [Int], limit: Limit, moves
 proof fn top_spans_are_best(points: [Point], heights: [Int], limit: Limit, moves: [Move]) {
   require heights.size == points.size,
     are_separate(points, moves),
-    moves.size <= min(limit, 1 << 48)
+    moves.size <= min(limit, longest_list)
   require every at, point in points { point.index == at }
   require keeps_flats(points, heights)
   require swings.is_top_score(heights, limit, swings.score(heights, spans_of(moves)))

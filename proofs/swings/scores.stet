@@ -1,10 +1,16 @@
 // Gives each choice of rises a score, so that the proofs have just one number to compare.
 //
 // A score counts the total first, then how few rises there are, then how early they end, and last
-// how late they start. Each weighs 2^128 times as much as the next, which is more than any sum of
-// positions can make up.
+// how late they start.
 
 part of swings
+
+// The score of `count` rises with this total, whose ends' and starts' positions have these sums.
+// Each part weighs 2^128 times as much as the next. That's more than the lesser parts can make up,
+// as `score_in_parts` shows in proofs/falls/moves.stet.
+pub spec fn weigh(total: Int, count: Int, ends: Int, starts: Int) -> Int {
+  total * (1 << 384) - count * (1 << 256) - ends * (1 << 128) + starts
+}
 
 // No choice of up to `limit` separate rises scores more than `top`.
 pub spec fn is_top_score(heights: [Int], limit: Int, top: Int) -> Bool {
@@ -24,10 +30,12 @@ pub spec fn rise_score(heights: [Int], start: Int, end: Int) -> Int {
 }
 
 spec fn end_score(heights: [Int], at: Int) -> Int {
-  height_at(heights, at) * (1 << 384) - (1 << 256) - at * (1 << 128)
+  weigh(total: height_at(heights, at), count: 1, ends: at, starts: 0)
 }
 
-spec fn start_score(heights: [Int], at: Int) -> Int { at - height_at(heights, at) * (1 << 384) }
+spec fn start_score(heights: [Int], at: Int) -> Int {
+  weigh(total: -height_at(heights, at), count: 0, ends: 0, starts: at)
+}
 
 spec fn height_at(heights: [Int], at: Int) -> Int { heights.get(at) else 0 }
 
