@@ -1,12 +1,13 @@
-// Breaks a series into episodes.
+// Breaks a series into episodes, measures them, and ranks them by depth or length.
 
 part of falls
 
-// A fall below the high, and the climb back to it.
+// A fall below the high, and the climb back to it. An open one hasn't recovered by the last item of
+// the series, or of the period if it's in a period's report.
 pub data Episode {
   peak: Point,    // The last item before the fall.
   bottom: Point,  // The lowest item, or the first of them if there's a tie.
-  end: Point,     // The recovery, or the series' last item if the episode is open.
+  end: Point,     // The recovery, or if it's open, the last item of the series or the period.
   is_open: Bool,
 }
 
@@ -18,8 +19,8 @@ pub fn Episode.recovery(self) -> Point? {
   if @is_open { none } else { @end }
 }
 
-// Whether the series got all the way back to the peak. Against a recent high, an episode can
-// recover without that, once the peak is too old to count.
+// Whether the series was all the way back at the peak by the episode's end. Against a recent high,
+// an episode can recover without that, once the peak is too old to count.
 pub fn Episode.regained_peak(self) -> Bool {
   claim never panics
   claim result == not (@end.value < @peak.value)
@@ -36,7 +37,8 @@ pub fn Episode.depth(self) -> i128 {
   i128(@peak.value) - @bottom.value
 }
 
-// The time from the peak to the recovery, or to the last item if the episode is open.
+// The time from the peak to the recovery. If the episode is open, it's the time so far, up to the
+// last item of the series or the period.
 pub fn Episode.length(self) -> i128 {
   claim never panics
   claim @peak.time + result == @end.time
@@ -187,7 +189,8 @@ pub spec fn is_recovery(points: [Point], high: High, peak: Size, at: Int) -> Boo
 }
 
 // The episode falls from a high, has its lowest item as its bottom, and ends at its first recovery.
-// If it has none, it's open, and runs to the last item.
+// If it has none, it's open, and runs to the series' last item, so this isn't for one that's cut
+// short.
 pub spec fn is_episode(points: [Point], high: High, episode: Episode) -> Bool {
   Episode { peak, bottom, end, is_open } = episode
   peak.index < bottom.index <= end.index < points.size

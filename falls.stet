@@ -1,4 +1,5 @@
-// Finds where a series fell below an earlier best and climbed back.
+// Finds the episodes in which a series fell below an earlier best and climbed back, and picks its
+// best few separate moves up or down. This file reads a caller's items, and its parts do the rest.
 
 pub module
 

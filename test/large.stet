@@ -1,5 +1,5 @@
 // Runs every call on a million items, in shapes that would take a quadratic search hours, and
-// prints how long each shape took.
+// prints how long each check took.
 import falls { High, Series }
 import random
 import /tests/helpers { daily }

@@ -1,4 +1,4 @@
-// A lemma for periods.stet.
+// A lemma for `episodes_among`, which picks out a period's episodes.
 
 part of falls
 

@@ -1,4 +1,4 @@
-// The choice with the top score is the preferred one of those with its total.
+// The choice with the top score is the preferred one of those with its total, and has no flat ends.
 //
 // A score only compares sums of positions. But take the earlier start and end of each two matching
 // moves, and then the later ones. That gives two more choices, with the same total between them.

@@ -55,7 +55,7 @@ spec fn is_laid_out(heights: [Int], swings: [Swing], growing: [Span], now: Int) 
   }
 }
 
-// The sort's order is the order of worth, with no ties.
+// Each swing is worth more than all those after it.
 spec fn are_ranked(heights: [Int], swings: [Swing]) -> Bool {
   every j in 0..swings.size {
     every i in 0..j { swings[i].worth(heights) > swings[j].worth(heights) }
