@@ -37,6 +37,12 @@ test "an episode that's cut short has its lowest item so far as its bottom" {
   expect outline(daily([100, 90, 80, 80, 85, 50]).episodes_between(3, 4)) == ["0 2 4 open"]
 }
 
+test "a period may begin in one episode, and end in another that later falls further" {
+  report = daily([100, 70, 80, 110, 99, 60, 115]).episodes_between(2, 4)
+  expect outline(report) == ["0 1 3 recovered", "3 4 4 open"]
+  expect report.map(it => it.depth()) == [30, 11]
+}
+
 test "a period takes in every item at its first and last times" {
   report = timed(tied_times).episodes_between(each(15, 20), each(20, 25))
   expect outline(report) == ["0 1 2 open"] and report[0].length() == 10
