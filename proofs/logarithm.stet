@@ -116,7 +116,11 @@ proof fn factor_log_is_close(n: Int, precision: Int) {
     factor_log_is_close(rest, precision)
     power_of_product(prime, rest, precision)
     pow2_of_sum(of_prime, of_rest)
+
+    // The lower bounds for the prime and the rest multiply to give the one for `n`.
     product_grows(pow2(of_prime), pow2(of_rest), prime.power(precision), rest.power(precision))
+
+    // So do the upper bounds.
     product_grows(
       prime.power(precision),
       rest.power(precision),

@@ -133,6 +133,8 @@ proof fn top_move_is_trim(points: [Point], heights: [Int], limit: Limit, moves: 
   ends_sooner = moves.with_item_at(at, Move { start, end: points[end.index - 1] })
   if start.index + 1 < end.index {
     prove are_separate(points, starts_later) and are_separate(points, ends_sooner)
+
+    // Neither of those scores more, so neither step that they leave out was flat.
     prove total_score(starts_later, heights) <= total_score(moves, heights)
     prove total_score(ends_sooner, heights) <= total_score(moves, heights)
   }
